@@ -1,0 +1,55 @@
+fn filled(byte: u8) -> Block { [byte; block_size] }
+
+// Block 0 holds 1s durably, and 2s that aren't synced.
+fn half_saved() -> SimulatedDisk {
+  var disk = SimulatedDisk()
+  with Device = edit disk {
+    expect Device.write(0, filled(1)) is :done and Device.sync() is :done
+    expect Device.write(0, filled(2)) is :done
+  }
+
+  disk
+}
+
+test "a power cut keeps, loses or tears an unsynced write" {
+  var ends = Set<(u8, u8)>()
+  for seed in 0..40 {
+    var disk = half_saved()
+    disk.cut_power(seed)
+    ends.add((disk.blocks[0][0], disk.blocks[0][block_size - 1]))
+  }
+
+  expect ends.keys().sorted() == [(1, 1), (1, 2), (2, 1), (2, 2)]
+}
+
+test "a power cut leaves a synced write alone" (seed: Int) {
+  var disk = half_saved()
+  with Device = edit disk { expect Device.sync() is :done }
+  disk.cut_power(seed)
+  expect disk.blocks == [filled(2)]
+}
+
+test "a killed app reaches nothing, and a restart doesn't make its writes durable" {
+  var disk = half_saved(), block = filled(0)
+  disk.kill_after(1)
+  with Device = edit disk {
+    expect Device.write(0, filled(3)) is :done
+    expect Device.sync() is :failed and Device.write(0, filled(4)) is :failed
+    expect Device.read(0, edit block) is :failed and Device.size() is :failed
+  }
+
+  disk.restart()
+  with Device = edit disk { expect Device.read(0, edit block) is :done }
+  expect block == filled(3) and disk.durable(0) == filled(1)
+}
+
+test "the file grows up to the disk's capacity" {
+  var disk = SimulatedDisk(), block = filled(9)
+  disk.capacity = 2
+  with Device = edit disk {
+    expect Device.write(1, filled(1)) is :done and Device.write(2, filled(1)) is :full
+    expect Device.size() is :blocks(2) and Device.read(2, edit block) is :past_the_end
+  }
+
+  expect disk.blocks == [filled(0), filled(1)]
+}
