@@ -1,0 +1,74 @@
+import ../simulated { SimulatedDisk }
+
+const sample = Header {
+  stage: :reversing(7),
+  root: Child { link: Link { at: 5, checksum: 99 }, old_pages: 3, new_pages: 4 },
+  height: 1,
+  free: FreeBlocks { end: 20, listed: [9, 8], more: Link { at: 6, checksum: 98 } },
+}
+
+fn disk_of(contents: [Block]) -> SimulatedDisk {
+  var disk = SimulatedDisk()
+  with Device = edit disk {
+    for at, block in contents { blocks.write(u32(at), block) }
+    blocks.sync()
+  }
+
+  disk
+}
+
+fn loaded(take disk: SimulatedDisk) -> Header {
+  with Device = edit disk { load() }
+}
+
+test "a header reads back as it was saved" (stage: Stage) {
+  header = Header { ..sample, stage, root: if stage is :old_only { none } else { sample.root } }
+  expect loaded(disk_of([header.encode()])) == header
+}
+
+test "a header's bytes are as documented" {
+  words = sample.encode()[12..68].load_le32s(word => word)
+  expect words == [3, 7, 1, 5, 99, 3, 4, 20, 6, 98, 2, 9, 8, 0]
+}
+
+test "a save that loses power leaves the header from before or after it" {
+  var disk = disk_of([Header {}.encode(), Header {}.encode()])
+  disk.kill_after(each(0..=4))
+  var is_saved = true
+  with Device = edit disk {
+    sample.save() catch :disk_failed { is_saved = false }
+  }
+
+  disk.cut_power(each(0..20))
+  expect loaded(disk) == sample or (not is_saved and loaded(disk) == Header {})
+}
+
+test "a file that loses power as it's created is empty" {
+  var disk = SimulatedDisk()
+  disk.kill_after(each(0..=4))
+  with Device = edit disk { expect Header {}.settle() fails :disk_failed }
+  disk.cut_power(each(0..20))
+  expect loaded(disk) == Header {}
+}
+
+test "one damaged copy is mended from the other" {
+  var disk = disk_of([sample.encode(), sample.encode()])
+  disk.damage(each(primary, backup), each(0, 8, 12, 4095))
+  with Device = edit disk { load().settle() }
+  expect disk.durable(primary) == sample.encode() and disk.durable(backup) == sample.encode()
+}
+
+test "a file with no good header isn't mistaken for an empty one" {
+  var damaged = sample.encode()
+  damaged[30] ^= 1
+  expect loaded(disk_of([damaged, damaged])) fails :damaged(0)
+  expect loaded(disk_of([[7; block_size]])) fails :not_a_store
+  expect loaded(disk_of([[0; block_size], [0; block_size], [7; block_size]])) fails :not_a_store
+}
+
+test "a flag from a later release is refused, even if the backup lacks it" {
+  var later = sample.encode()
+  later[13] = 1
+  later.store_le32(8, checksum_of(later))
+  expect loaded(disk_of([later, sample.encode()])) fails :needs_newer_release
+}
