@@ -1,0 +1,39 @@
+// A linked list of blocks of plain bytes, which is the same in every release.
+//
+//    0  tag, and a spare byte
+//    2  u16 size of the payload
+//    4  link to the next block
+//   12  payload
+
+import ../device { Block, block_size }
+import ../format/page
+import ./blocks { Link }
+import ./problem { Problem }
+
+const tag: u8 = 'C'
+const payload_start = 12
+
+pub const max_payload = block_size - payload_start
+
+pub fn encode(payload: [u8], next: Link?) -> Block {
+  require payload.size <= max_payload
+
+  // Whatever its payload, it can't be mistaken for a new-style page.
+  claim not page.is_new_style(result)
+
+  var block: Block = [0; block_size]
+  block.store_le16(2, u16(payload.size))
+  blocks.store_link(edit block, 4, next)
+  block[payload_start..payload_start + payload.size].copy_from(payload)
+  block[0] = tag
+  block
+}
+
+// Adds one block's payload to `into`, and returns the link to the next.
+pub fn read_block(link: Link, edit into: List<u8>) -> Link? fails Problem {
+  block = blocks.follow(link)
+  size = Int(block.load_le16(2))
+  if block[0] != tag or size > max_payload { fail :damaged(link.at) }
+  into.extend(block[payload_start..payload_start + size])
+  blocks.load_link(block, 4)
+}

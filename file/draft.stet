@@ -1,0 +1,80 @@
+// The blocks of a change that isn't committed yet. It writes only to blocks that the saved header
+// calls free, so a draft that's abandoned or killed leaves the store as it was.
+
+import ../device { Block }
+import ../format/page { Kind }
+import ./blocks { Link }
+import ./chain
+import ./header { FreeBlocks, Header, Stage, first_page, max_listed_free }
+import ./problem { Problem }
+
+// How many free blocks move to the chain at once. It's half of what the header lists, so that small
+// changes go a long time without touching the chain.
+const spill_size = max_listed_free / 2
+
+pub type Draft {
+  // The stage in the saved header.
+  pub readonly stage: Stage,
+  free: FreeBlocks,
+
+  // These become free at the commit. Until then, the saved header still leads to them.
+  released: List<u32> = [],
+}
+
+pub fn Draft.new(saved: Header) -> Draft { Draft { stage: saved.stage, free: saved.free } }
+
+// The layout that leaves are written in.
+pub fn Draft.leaf_kind(self) -> Kind {
+  if @stage is :upgrading { :new_leaf } else { :old_leaf }
+}
+
+// Writes a block to a free place.
+pub fn Draft.write(edit self, block: Block) -> Link fails Problem {
+  // The mark alone isn't enough, since a reverse sweep doesn't look at any block twice.
+  proved require if page.is_new_style(block) { @stage is :upgrading }
+
+  at = @allocate()
+  blocks.write(at, block)
+  blocks.link_to(at, block)
+}
+
+pub fn Draft.release(edit self, link: Link) { @released.push(link.at) }
+
+// Returns what will be free after the commit. What the header has no room for goes to the chain.
+pub fn Draft.finish(take self) -> FreeBlocks fails Problem {
+  while @released.size >= spill_size { @spill(@released.split_off(@released.size - spill_size)) }
+  if @free.listed.size + @released.size > max_listed_free {
+    @spill(@free.listed.split_off(@free.listed.size - spill_size))
+  }
+
+  @free.listed.extend(@released)
+  @free
+}
+
+fn Draft.spill(edit self, free_blocks: [u32]) fails Problem {
+  var payload = List<u8>()
+  payload.put_le32s(free_blocks, at => at)
+
+  // This comes first, since it may change the link that the new block is to hold.
+  @refill()
+  @free.more = @write(chain.encode(payload, @free.more))
+}
+
+fn Draft.allocate(edit self) -> u32 fails Problem {
+  @refill()
+  if @free.listed.pop() is some(at) { return at }
+  if @free.end == u32.max_value() { fail :disk_full }
+  @free.end += 1
+  @free.end - 1
+}
+
+// If no free block is listed, takes some from the chain.
+fn Draft.refill(edit self) fails Problem {
+  if not @free.listed.is_empty() { return }
+  link = @free.more else return
+  var payload = List<u8>()
+  @free.more = chain.read_block(link, edit payload)
+  if payload.size != 4 * spill_size { fail :damaged(link.at) }
+  @free.listed = payload.load_le32s(at => at)
+  @release(link)
+}
