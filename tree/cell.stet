@@ -1,0 +1,55 @@
+// How a leaf holds a value. A cell is either a 0 and the value, or a 1 and a link to a
+// chain that has it. Converting a page moves only the link, so a large value costs a sweep nothing.
+
+import ../file/blocks { Link, link_size }
+import ../file/chain
+import ../file/draft { Draft }
+import ../file/problem { Problem }
+import ../format/rows { max_cell_size }
+
+const inline_tag: u8 = 0
+const chained_tag: u8 = 1
+
+// Replaces `cell` with one for this value.
+pub fn store(edit draft: Draft, value: [u8], edit cell: List<u8>) fails Problem {
+  cell.clear()
+  if value.size < max_cell_size {
+    cell.push(inline_tag)
+    cell.extend(value)
+    return
+  }
+
+  // A link has its block's checksum, so a chain is written from its end.
+  var next: Link? = none
+  for piece in reverse 0..value.size.ceil_div(chain.max_payload) {
+    next = draft.write(chain.encode(value.chunk_up_to(piece, chain.max_payload), next))
+  }
+
+  cell.push(chained_tag)
+  cell.grow_by(link_size, 0)
+  blocks.store_link(edit cell, 1, next)
+}
+
+// Replaces `value` with that of a cell from the leaf in block `leaf`.
+pub fn load(cell: [u8], leaf: u32, edit value: List<u8>) fails Problem {
+  value.clear()
+  var next = chain_of(cell, leaf)
+  if next is none { value.extend(cell[1..]) }
+  while next is some(link) { next = chain.read_block(link, edit value) }
+}
+
+// Frees the blocks of a value that's replaced or removed.
+pub fn release(edit draft: Draft, cell: [u8], leaf: u32) fails Problem {
+  var next = chain_of(cell, leaf), payload = List<u8>()
+  while next is some(link) {
+    draft.release(link)
+    next = chain.read_block(link, edit payload)
+    payload.clear()
+  }
+}
+
+fn chain_of(cell: [u8], leaf: u32) -> Link? fails Problem {
+  if cell.first() == inline_tag { return none }
+  if cell.first() != chained_tag or cell.size != 1 + link_size { fail :damaged(leaf) }
+  blocks.load_link(cell, 1) else fail :damaged(leaf)
+}
