@@ -55,6 +55,11 @@ pub fn find(kind: Kind, block: Block, key: [u8]) -> [u8]? fails Malformed {
   }
 }
 
+// Whether there are some rows, but too few to be worth a page of their own.
+pub fn is_sparse(source: Rows) -> Bool {
+  source.count() > 0 and packed.size_for(source.count(), source.byte_count()) < block_size / 4
+}
+
 // Shares rows among pages. All but the last two are full. Those are evened out, or a page that
 // overflows by one row would leave a full page to overflow again at the next edit.
 pub fn split(kind: Kind, source: Rows) -> List<Portion> {

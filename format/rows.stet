@@ -38,3 +38,8 @@ pub fn Rows.clear(edit self) {
   @bytes.clear()
   @spans.clear()
 }
+
+// The last row whose key isn't after this one, or else the first row.
+pub fn Rows.row_for(self, key: [u8]) -> Int {
+  max(@spans.partition_point(span => @bytes[span.start..span.key_end] <= key) - 1, 0)
+}

@@ -1,0 +1,55 @@
+import apiece { Batch }
+import apiece/device { Device }
+import apiece/simulated { SimulatedDisk }
+
+with Device = SimulatedDisk()
+
+test "records are put, replaced and removed, and survive a power cut" (seed: Int) {
+  var store = apiece.open()
+  store.put("tea", "green")
+  store.put("", "")
+  store.put("jam", "plum")
+  store.put("tea", "black")
+  store.remove("jam")
+  store.remove("never there")
+  Device.cut_power(seed)
+  store = apiece.open()
+  expect store.get("tea") == "black".bytes and store.get("") == "".bytes
+  expect store.get("jam") is none
+}
+
+test "a batch's last edit of a key wins" {
+  var store = apiece.open(), batch = Batch()
+  for n in 0..300 {
+    if n % 2 == 0 { batch.put("{n % 3}", "{n}") } else { batch.remove("{n % 3}") }
+  }
+
+  store.apply(batch)
+  expect store.get("0") is none and store.get("1") == "298".bytes and store.get("2") is none
+}
+
+test "a key that's too long refuses its whole batch" {
+  var store = apiece.open(), batch = Batch()
+  store.put("k".repeat(512), "fits")
+  batch.put("short", "")
+  batch.put("k".repeat(513), "")
+  expect store.apply(batch) fails :key_too_long
+  expect store.get("short") is none and store.get("k".repeat(512)) == "fits".bytes
+}
+
+test "an edit that fills the disk changes nothing, and the store carries on" {
+  var store = apiece.open()
+  store.put("photo", "small")
+  Device.capacity = 6
+  expect store.put("photo", "x".repeat(50_000)) fails :disk_full
+  store.put("note", "hello")
+  expect store.get("photo") == "small".bytes and store.get("note") == "hello".bytes
+}
+
+test "a store can't write over what a second one has saved" {
+  var first = apiece.open(), second = apiece.open()
+  second.put("a", "second")
+  expect first.put("b", "first") fails :must_reopen
+  first = apiece.open()
+  expect first.get("a") == "second".bytes
+}

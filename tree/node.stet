@@ -1,0 +1,80 @@
+// The pages form a B+ tree. A branch has a row for each child, whose key is the least key under
+// that child, and whose cell has the link and the counts.
+
+import ../file/blocks
+import ../file/draft { Draft }
+import ../file/header { Child, Header }
+import ../file/problem { Problem }
+import ../format/page { Kind, Portion }
+import ../format/rows { Rows }
+
+pub data Node { child: Child, height: u8 }
+
+pub fn root_of(saved: Header) -> Node? { Node { child: try saved.root, height: saved.height } }
+
+pub fn Node.at(self) -> u32 { @child.link.at }
+
+pub fn Node.is_leaf(self) -> Bool { @height == 0 }
+
+pub fn Node.kind(self) -> Kind {
+  if not @is_leaf() { :branch } else if @child.new_pages > 0 { :new_leaf } else { :old_leaf }
+}
+
+// Adds this page's rows to `into`.
+pub fn Node.read_into(self, edit into: Rows) fails Problem {
+  block = blocks.follow(@child.link)
+  page.decode(@kind(), block, edit into) catch _ { fail :damaged(@at()) }
+}
+
+pub fn Node.read_rows(self) -> Rows fails Problem {
+  var contents = Rows()
+  @read_into(edit contents)
+  contents
+}
+
+// The node that one of this branch's cells leads to.
+pub fn Node.below(self, cell: [u8]) -> Node fails Problem {
+  Node { child: header.child_from(cell) else fail :damaged(@at()), height: @height - 1 }
+}
+
+// Empties `run` into as many pages as it needs, and adds a row for each of them to `parent`.
+pub fn write_pages(edit draft: Draft, height: u8, edit run: Rows, edit parent: Rows) fails Problem {
+  kind = if height == 0 { draft.leaf_kind() } else { Kind.branch }
+  for portion in page.split(kind, run) {
+    link = draft.write(page.encode(kind, run, portion))
+    (old_pages, new_pages) = count_leaves(kind, run, portion) else fail :damaged(link.at)
+    parent.push(run.key(portion.first), Child { link, old_pages, new_pages }.bytes())
+  }
+
+  run.clear()
+}
+
+// The counts are always worked out from what's written, so they can't drift.
+fn count_leaves(kind: Kind, run: Rows, portion: Portion) -> (u32, u32)? {
+  var old_pages: u32 = 0, new_pages: u32 = 0
+  match kind {
+    :old_leaf => old_pages = 1
+    :new_leaf => new_pages = 1
+    :branch => for row in portion.first..portion.end {
+      child = try header.child_from(run.cell(row))
+      old_pages = try old_pages.checked_add(child.old_pages)
+      new_pages = try new_pages.checked_add(child.new_pages)
+    }
+  }
+
+  (old_pages, new_pages)
+}
+
+// Writes all the rows of the top level, which makes the tree taller or shorter if it has to.
+pub fn write_root(edit draft: Draft, height: u8, take level: Rows) -> Node? fails Problem {
+  if level.count() == 0 { return none }
+  var level_height = height
+  while level_height == 0 or level.count() > 1 {
+    var parent = Rows()
+    write_pages(edit draft, level_height, edit level, edit parent)
+    level = parent
+    level_height += 1
+  }
+
+  Node { child: header.child_from(level.cell(0)) else fail :damaged(0), height: level_height - 1 }
+}
