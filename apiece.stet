@@ -29,6 +29,13 @@ pub fn Store.get(self, key: [u8]) -> List<u8>? fails Problem uses Device {
   lookup.get(try node.root_of(@saved), key)
 }
 
+// Calls `visit` with each key from `start` on, in order, and its value, for as long as it returns
+// true.
+pub fn Store.scan<E>(self, start: [u8], visit: fn([u8], [u8]) -> Bool fails E) fails Problem | E
+    uses Device {
+  if node.root_of(@saved) is some(root) { _ = lookup.scan(root, start, visit) }
+}
+
 pub fn Store.put(edit self, key: [u8], value: [u8]) fails Problem uses Device {
   @change([Change { key, value }])
 }

@@ -1,6 +1,7 @@
 import apiece { Batch }
 import apiece/device { Device }
 import apiece/simulated { SimulatedDisk }
+import ./helpers { key_of, records_of, store_with }
 
 with Device = SimulatedDisk()
 
@@ -52,4 +53,30 @@ test "a store can't write over what a second one has saved" {
   expect first.put("b", "first") fails :must_reopen
   first = apiece.open()
   expect first.get("a") == "second".bytes
+}
+
+test "a scan starts at or after its key, and stops when it's told to" {
+  store = store_with(5000)
+  var keys = List<Text>()
+  store.scan(each(key_of(2500), "{key_of(2499)}+"), (key, _) => {
+    keys.push(key.utf8_lossy())
+    keys.size < 1000
+  })
+
+  expect keys == List.filled_by(1000, i => key_of(2500 + i))
+}
+
+data Enough {}
+
+test "a scan passes on its visitor's failure" {
+  expect store_with(3).scan("", (_, _) => fail Enough {}) fails Enough {}
+}
+
+test "a store that's emptied and filled again reuses its blocks" {
+  var store = store_with(5000), batch = Batch()
+  size = Device.blocks.size
+  for n in 0..5000 { batch.remove(key_of(n)) }
+  store.apply(batch)
+  expect records_of(store).is_empty()
+  expect records_of(store_with(5000)).size == 5000 and Device.blocks.size == size
 }

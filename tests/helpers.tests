@@ -1,0 +1,23 @@
+import apiece { Batch, Store }
+
+pub type Records = List<(List<u8>, List<u8>)>
+
+pub fn records_of(store: Store) -> Records {
+  var records: Records = []
+  store.scan("", (key, value) => {
+    records.push((copy key, copy value))
+    true
+  })
+
+  records
+}
+
+pub fn key_of(n: Int) -> Text { "note/{n.zero_pad(6)}" }
+
+// A new store whose pages are full of numbered notes.
+pub fn store_with(count: Int) -> Store {
+  var store = apiece.open(), batch = Batch()
+  for n in 0..count { batch.put(key_of(n), "{n}".pad_end(200)) }
+  store.apply(batch)
+  store
+}
