@@ -15,14 +15,58 @@ pub type Problem = problem.Problem
 
 pub const max_key_size = rows.max_key_size
 
-// An open file. Every call needs the same Device that it was opened on.
-pub unique type Store { saved: Header }
+// Which release of the app is running. The older has only the old reader, and the newer has both.
+pub type Release = older | newer
 
-// Opens the device's file, or makes one if it's empty.
-pub fn open() -> Store fails Problem uses Device {
+// The durable flags and counts. The counts are of the pages that hold records now.
+pub data Status { needs_new_reader: Bool, is_reversing: Bool, old_pages: Size, new_pages: Size }
+
+pub fn Release.may_open(self, file: Status) -> Bool { self is :newer or not file.needs_new_reader }
+
+// Reads a file's status, whether or not it's open. It writes nothing, and any release may call it.
+pub fn status() -> Status fails Problem uses Device {
+  // The older release is never let into a file that counts a new-style page.
+  claim if succeeds and Release.older.may_open(result) { result.new_pages == 0 }
+
+  status_of(header.load())
+}
+
+fn status_of(saved: Header) -> Status {
+  Status {
+    needs_new_reader: saved.is_marked(),
+    is_reversing: saved.stage is :reversing(_),
+    old_pages: saved.old_pages(),
+    new_pages: saved.new_pages(),
+  }
+}
+
+// An open file. Every call needs the same Device that it was opened on.
+pub unique type Store { release: Release, saved: Header }
+  claim @release is :newer or not @saved.is_marked()
+
+// Opens the device's file, or makes one in the old format if it's empty. It converts nothing.
+pub fn open(release: Release) -> Store fails Problem uses Device {
+  claim before Device.write(_, _) {
+    last header.load returned found and (release is :newer or not found.is_marked())
+  }
+
   saved = header.load()
+  if not release.may_open(status_of(saved)) { fail :needs_newer_release }
   saved.settle()
-  Store { saved }
+  Store { release, saved }
+}
+
+// Marks the file as needing the new reader. From then on, even after a relaunch, each page that's
+// edited or swept gets the new layout. It's safe to call at every launch.
+pub fn Store.begin_upgrade(edit self) fails Problem uses Device {
+  if @release is :older { fail :needs_newer_release }
+  @check_is_current()
+  if @saved.stage is :upgrading { return }
+  next = Header { ..@saved, stage: :upgrading }
+
+  // Both copies are made durable, so that the mark survives damage to either.
+  next.settle()
+  @saved = next
 }
 
 pub fn Store.get(self, key: [u8]) -> List<u8>? fails Problem uses Device {
@@ -63,10 +107,7 @@ fn Store.check_is_current(self) fails Problem {
 }
 
 fn Store.commit(edit self, take draft: Draft, root: Node?) fails Problem {
-  @save(Header { ..@saved, root: root?.child, height: root?.height else 0, free: draft.finish() })
-}
-
-fn Store.save(edit self, take next: Header) fails Problem {
+  next = Header { ..@saved, root: root?.child, height: root?.height else 0, free: draft.finish() }
   next.save()
   @saved = next
 }

@@ -165,8 +165,8 @@ pub fn Header.save(self) fails Problem {
   blocks.write(backup, block)
 }
 
-// Finishes the save that left this header on the disk, in case it was cut short. A killed app's
-// writes can be read before they're durable, so nothing may be built on them until this is done.
+// Makes both copies durably hold this header, and writes nothing if they do already. A header that
+// was just loaded needs this too, since a killed app's writes can be read before they're durable.
 pub fn Header.settle(self) fails Problem {
   block = @encode()
   is_saved =

@@ -16,7 +16,7 @@ pub fn key_of(n: Int) -> Text { "note/{n.zero_pad(6)}" }
 
 // A new store whose pages are full of numbered notes.
 pub fn store_with(count: Int) -> Store {
-  var store = apiece.open(), batch = Batch()
+  var store = apiece.open(:newer), batch = Batch()
   for n in 0..count { batch.put(key_of(n), "{n}".pad_end(200)) }
   store.apply(batch)
   store

@@ -6,7 +6,7 @@ import ./helpers { key_of, records_of, store_with }
 with Device = SimulatedDisk()
 
 test "records are put, replaced and removed, and survive a power cut" (seed: Int) {
-  var store = apiece.open()
+  var store = apiece.open(:newer)
   store.put("tea", "green")
   store.put("", "")
   store.put("jam", "plum")
@@ -14,13 +14,13 @@ test "records are put, replaced and removed, and survive a power cut" (seed: Int
   store.remove("jam")
   store.remove("never there")
   Device.cut_power(seed)
-  store = apiece.open()
+  store = apiece.open(:newer)
   expect store.get("tea") == "black".bytes and store.get("") == "".bytes
   expect store.get("jam") is none
 }
 
 test "a batch's last edit of a key wins" {
-  var store = apiece.open(), batch = Batch()
+  var store = apiece.open(:newer), batch = Batch()
   for n in 0..300 {
     if n % 2 == 0 { batch.put("{n % 3}", "{n}") } else { batch.remove("{n % 3}") }
   }
@@ -30,7 +30,7 @@ test "a batch's last edit of a key wins" {
 }
 
 test "a key that's too long refuses its whole batch" {
-  var store = apiece.open(), batch = Batch()
+  var store = apiece.open(:newer), batch = Batch()
   store.put("k".repeat(512), "fits")
   batch.put("short", "")
   batch.put("k".repeat(513), "")
@@ -39,7 +39,7 @@ test "a key that's too long refuses its whole batch" {
 }
 
 test "an edit that fills the disk changes nothing, and the store carries on" {
-  var store = apiece.open()
+  var store = apiece.open(:newer)
   store.put("photo", "small")
   Device.capacity = 6
   expect store.put("photo", "x".repeat(50_000)) fails :disk_full
@@ -48,10 +48,10 @@ test "an edit that fills the disk changes nothing, and the store carries on" {
 }
 
 test "a store can't write over what a second one has saved" {
-  var first = apiece.open(), second = apiece.open()
+  var first = apiece.open(:newer), second = apiece.open(:newer)
   second.put("a", "second")
   expect first.put("b", "first") fails :must_reopen
-  first = apiece.open()
+  first = apiece.open(:newer)
   expect first.get("a") == "second".bytes
 }
 
