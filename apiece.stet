@@ -7,6 +7,7 @@ import ./file/draft { Draft }
 import ./file/header { Header }
 import ./file/problem
 import ./format/rows { Rows }
+import ./tree/convert
 import ./tree/lookup
 import ./tree/node { Node }
 import ./tree/update { Change }
@@ -67,6 +68,26 @@ pub fn Store.begin_upgrade(edit self) fails Problem uses Device {
   // Both copies are made durable, so that the mark survives damage to either.
   next.settle()
   @saved = next
+}
+
+pub type Progress = more | done
+
+// Does a little of the conversion, for an app that's idle, and saves it. It converts at most
+// `allowance` pages.
+pub fn Store.sweep(edit self, allowance: Size) -> Progress fails Problem uses Device {
+  @check_is_current()
+  if allowance > 0 and @unconverted_root() is some(root) {
+    var draft = Draft(@saved)
+    converted = convert.some_leaves(edit draft, root, allowance)
+    @commit(draft, converted)
+  }
+
+  if @unconverted_root() is none { :done } else { :more }
+}
+
+fn Store.unconverted_root(self) -> Node? {
+  root = try node.root_of(@saved)
+  if convert.is_needed(root, @saved.stage.leaf_kind()) { root } else { none }
 }
 
 pub fn Store.get(self, key: [u8]) -> List<u8>? fails Problem uses Device {

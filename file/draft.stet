@@ -2,7 +2,7 @@
 // calls free, so a draft that's abandoned or killed leaves the store as it was.
 
 import ../device { Block }
-import ../format/page { Kind }
+import ../format/page
 import ./blocks { Link }
 import ./chain
 import ./header { FreeBlocks, Header, Stage, first_page, max_listed_free }
@@ -22,11 +22,6 @@ pub type Draft {
 }
 
 pub fn Draft.new(saved: Header) -> Draft { Draft { stage: saved.stage, free: saved.free } }
-
-// The layout that leaves are written in.
-pub fn Draft.leaf_kind(self) -> Kind {
-  if @stage is :upgrading { :new_leaf } else { :old_leaf }
-}
 
 // Writes a block to a free place.
 pub fn Draft.write(edit self, block: Block) -> Link fails Problem {

@@ -13,6 +13,7 @@
 
 import crc
 import ../device { Block, Device, block_size }
+import ../format/page { Kind }
 import ./blocks { Link, link_size }
 import ./problem { Problem }
 
@@ -32,6 +33,11 @@ const reversing_flag: u32 = 2
 
 // While reversing, it holds the first block that may still have a discarded new-style page.
 pub type Stage = old_only | upgrading | reversing(u32)
+
+// The layout that leaves are written in.
+pub fn Stage.leaf_kind(self) -> Kind {
+  if self is :upgrading { :new_leaf } else { :old_leaf }
+}
 
 // A subtree, and how many leaves of each layout it has.
 pub data Child { link: Link, old_pages: u32, new_pages: u32 }

@@ -21,3 +21,11 @@ pub fn store_with(count: Int) -> Store {
   store.apply(batch)
   store
 }
+
+pub fn finish_sweep(edit store: Store, allowance: Size = 8) {
+  for _ in 0..10_000 {
+    if store.sweep(allowance) is :done { return }
+  }
+
+  panic("the sweep doesn't end")
+}

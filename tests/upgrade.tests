@@ -1,7 +1,7 @@
-import apiece { Release, Status }
+import apiece { Batch, Release, Status }
 import apiece/device { Device }
 import apiece/simulated { SimulatedDisk }
-import ./helpers { key_of, records_of, store_with }
+import ./helpers { finish_sweep, key_of, records_of, store_with }
 
 with Device = SimulatedDisk()
 
@@ -44,4 +44,37 @@ test "a launch takes the same work for any size of file" {
   store = apiece.open(:newer)
   store.begin_upgrade()
   expect Device.reads - reads == 4 and Device.writes == writes
+}
+
+test "each sweep converts its allowance of pages, and touches little else" {
+  allowance = each(1, 7, 64)
+  var store = store_with(4000)
+  records = records_of(store)
+  expect store.sweep(allowance) is :done
+  store.begin_upgrade()
+  expect store.sweep(0) is :more and apiece.status().new_pages == 0
+  var left = apiece.status().old_pages
+  while left > 0 {
+    (reads, writes, syncs) = (Device.reads, Device.writes, Device.syncs)
+    progress = store.sweep(allowance)
+
+    // Beside the leaves, there's the header, the root, and at most two branches.
+    expect Device.reads - reads <= allowance + 4 and Device.writes - writes <= allowance + 5
+    expect Device.syncs - syncs == 2
+    left = max(left - allowance, 0)
+    expect apiece.status().old_pages == left and (progress is :done) == (left == 0)
+  }
+
+  expect records_of(store) == records
+}
+
+test "a full page splits when it's converted" {
+  var store = apiece.open(:newer), batch = Batch()
+  for n in 0..255 { batch.put([u8(n)], "ten bytes!") }
+  store.apply(batch)
+  records = records_of(store)
+  expect apiece.status().old_pages == 1
+  store.begin_upgrade()
+  if each(true, false) { finish_sweep(edit store) } else { store.put([0], "ten bytes!") }
+  expect apiece.status().new_pages == 2 and records_of(store) == records
 }

@@ -39,7 +39,7 @@ pub fn Node.below(self, cell: [u8]) -> Node fails Problem {
 
 // Empties `run` into as many pages as it needs, and adds a row for each of them to `parent`.
 pub fn write_pages(edit draft: Draft, height: u8, edit run: Rows, edit parent: Rows) fails Problem {
-  kind = if height == 0 { draft.leaf_kind() } else { Kind.branch }
+  kind = if height == 0 { draft.stage.leaf_kind() } else { Kind.branch }
   for portion in page.split(kind, run) {
     link = draft.write(page.encode(kind, run, portion))
     (old_pages, new_pages) = count_leaves(kind, run, portion) else fail :damaged(link.at)
