@@ -6,6 +6,7 @@ import ./device { Device }
 import ./file/draft { Draft }
 import ./file/header { Header }
 import ./file/problem
+import ./file/scrub
 import ./format/rows { Rows }
 import ./tree/convert
 import ./tree/lookup
@@ -45,6 +46,11 @@ fn status_of(saved: Header) -> Status {
 pub unique type Store { release: Release, saved: Header }
   claim @release is :newer or not @saved.is_marked()
 
+  // Only a sweep clears the mark.
+  claim every pub method except [sweep] {
+    if old @saved.is_marked() { @saved.is_marked() }
+  }
+
 // Opens the device's file, or makes one in the old format if it's empty. It converts nothing.
 pub fn open(release: Release) -> Store fails Problem uses Device {
   claim before Device.write(_, _) {
@@ -70,19 +76,40 @@ pub fn Store.begin_upgrade(edit self) fails Problem uses Device {
   @saved = next
 }
 
+// Turns back. From then on, even after a relaunch, each page that's edited or swept gets the old
+// layout, and the last sweep clears the mark. It's safe to call at every launch.
+pub fn Store.begin_reverse(edit self) fails Problem uses Device {
+  @check_is_current()
+  if @saved.stage is :upgrading {
+    @save(Header { ..@saved, stage: :reversing(header.first_page) })
+  }
+}
+
 pub type Progress = more | done
 
-// Does a little of the conversion, for an app that's idle, and saves it. It converts at most
-// `allowance` pages.
+// Does a little of the upgrade or the reversal, for an app that's idle, and saves it. It converts
+// at most `allowance` pages. Once a reversal has converted them all, it checks that many blocks
+// instead.
 pub fn Store.sweep(edit self, allowance: Size) -> Progress fails Problem uses Device {
+  // When a reversal says that it's done, the older release can open the file.
+  claim if succeeds and old @saved.stage is :reversing(_) {
+    (result is :done) == not @saved.is_marked()
+  }
+
+  claim if old @saved.is_marked() and not @saved.is_marked() { @saved.new_pages() == 0 }
+
   @check_is_current()
-  if allowance > 0 and @unconverted_root() is some(root) {
+  if @unconverted_root() is some(root) {
+    if allowance == 0 { return :more }
     var draft = Draft(@saved)
     converted = convert.some_leaves(edit draft, root, allowance)
     @commit(draft, converted)
+  } else {
+    stage = scrub.advance(@saved, allowance)
+    if stage != @saved.stage { @save(Header { ..@saved, stage }) }
   }
 
-  if @unconverted_root() is none { :done } else { :more }
+  if @saved.stage is :reversing(_) or @unconverted_root() is not none { :more } else { :done }
 }
 
 fn Store.unconverted_root(self) -> Node? {
@@ -128,7 +155,12 @@ fn Store.check_is_current(self) fails Problem {
 }
 
 fn Store.commit(edit self, take draft: Draft, root: Node?) fails Problem {
-  next = Header { ..@saved, root: root?.child, height: root?.height else 0, free: draft.finish() }
+  @save(Header { ..@saved, root: root?.child, height: root?.height else 0, free: draft.finish() })
+}
+
+fn Store.save(edit self, take next: Header) fails Problem {
+  proved require @release is :newer or not next.is_marked()
+
   next.save()
   @saved = next
 }
