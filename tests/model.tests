@@ -1,0 +1,206 @@
+// Runs the store beside a plain Map, through edits, upgrades, reversals and faults.
+
+import apiece { Batch, Release, Store }
+import random
+import apiece/device { Device }
+import apiece/simulated { SimulatedDisk }
+import ./helpers { records_of }
+import ./watchdog { Watchdog, audit }
+
+type Model = Map<List<u8>, List<u8>>
+type Action = edit_some(u8, u8) | remove_range(u8, u8) | upgrade | reverse | sweep(u8)
+
+// The number is how many writes and syncs get through. After an outage the same Store carries on.
+// A double fault is a kill, and then a power cut during the next launch.
+type Fault = no_fault | kill(u8) | power_cut(u8) | double(u8) | outage(u8) | full_disk
+
+type World { dog: Watchdog, store: Store, model: Model, rng: random.Rng }
+
+fn World.new(seed: Int) -> World {
+  var dog = Watchdog { disk: SimulatedDisk() }
+  store = with Device = edit dog { apiece.open(:newer) }
+  World { dog, store, model: Map(), rng: random.new(seed) }
+}
+
+// Long keys make a tall tree from few records, and their shared stems make reversed pages split.
+fn key_of(n: Int) -> List<u8> {
+  List.filled([0, 300, 511, 511][n / 64], u8(n / 64)) + [u8(n)]
+}
+
+// Returns an action's edits, and makes them in the model.
+fn batch_for(action: Action, edit model: Model) -> Batch {
+  var batch = Batch()
+  match action {
+    :edit_some(count, seed) => {
+      var rng = random.new(seed)
+      for _ in 0..count {
+        key = key_of(rng.below(256))
+        value = rng.bytes([0, 3, 3, 40, 40, 1023, 1024, 5000][rng.below(8)])
+        batch.put(key, value)
+        model[key] = value
+      }
+    }
+    :remove_range(a, b) => for n in min(a, b)..=max(a, b) {
+      batch.remove(key_of(n))
+      _ = model.swap_remove(key_of(n))
+    }
+    :upgrade | :reverse | :sweep(_) => {}
+  }
+
+  batch
+}
+
+// Returns whether the action finished.
+fn World.step(edit self, action: Action, fault: Fault) -> Bool {
+  var after = copy @model, finished = true
+  batch = batch_for(action, edit after)
+  match fault {
+    :no_fault => {}
+    :kill(steps) | :power_cut(steps) | :double(steps) | :outage(steps) =>
+      @dog.disk.kill_after(steps)
+    :full_disk => @dog.disk.capacity = 0
+  }
+
+  with Device = edit @dog {
+    perform(edit @store, action, batch) catch problem {
+      expect fault is not :no_fault
+      expect problem == if fault is :full_disk { :disk_full } else { :disk_failed }
+      finished = false
+    }
+  }
+
+  @recover(fault)
+  records = with Device = edit @dog { records_of(@store) }
+  found = Map.of_pairs(records)
+  expect found == after or (not finished and found == @model)
+  expect records.size == found.size and records.is_sorted()
+  @model = found
+  status = with Device = edit @dog { apiece.status() }
+  audit(@dog.disk.blocks, status)
+  finished
+}
+
+fn perform(edit store: Store, action: Action, batch: Batch) {
+  match action {
+    :edit_some(_, _) | :remove_range(_, _) => store.apply(batch)
+    :upgrade => store.begin_upgrade()
+    :reverse => store.begin_reverse()
+    :sweep(allowance) => _ = store.sweep(allowance)
+  }
+}
+
+fn World.recover(edit self, fault: Fault) {
+  @dog.disk.capacity = u32.max_value()
+  if fault is :power_cut(_) {
+    @dog.disk.cut_power(@rng.below(1 << 30))
+  } else {
+    @dog.disk.restart()
+  }
+
+  if fault is :double(_) {
+    @dog.disk.kill_after(@rng.below(5))
+    with Device = edit @dog {
+      _ = apiece.open(:newer) catch :disk_failed {}
+    }
+
+    @dog.disk.cut_power(@rng.below(1 << 30))
+  }
+
+  with Device = edit @dog {
+    match fault {
+      :kill(_) | :power_cut(_) | :double(_) => @store = apiece.open(:newer)
+      :outage(_) => _ = @store.sweep(0) catch :must_reopen { @store = apiece.open(:newer) }
+      :no_fault | :full_disk => {}
+    }
+  }
+}
+
+// Looks up every key, and then withdraws the rollout and does so again as the older release.
+fn World.finish(edit self) {
+  @check_lookups(:newer)
+  with Device = edit @dog {
+    @store.begin_reverse()
+    helpers.finish_sweep(edit @store, 64)
+  }
+
+  @dog.disk.cut_power(@rng.below(1 << 30))
+  @check_lookups(:older)
+}
+
+fn World.check_lookups(edit self, release: Release) {
+  with Device = edit @dog {
+    if release is :older { @store = apiece.open(release) }
+    for n in 0..256 { expect @store.get(key_of(n)) == @model.get(key_of(n)) }
+  }
+}
+
+type Steps = List<(Action, Fault)> where it.size <= 12
+
+test "records match a Map through any mixture of actions and faults" (steps: Steps, seed: Int) {
+  set_time_limit(120s)
+  var world = World(seed)
+  for (action, fault) in steps { _ = world.step(action, fault) }
+  world.finish()
+}
+
+test "records match a Map through a long life with frequent faults" {
+  set_time_limit(120s)
+  seed = each(0..4)
+  var world = World(seed), rng = random.new(seed)
+  for _ in 0..200 {
+    (a, b, steps) = (u8(rng.below(256)), u8(rng.below(256)), u8(rng.below(14)))
+    actions: List<Action> = [
+      :edit_some(a % 4, b),
+      :edit_some(a % 64, b),
+      :remove_range(a, b),
+      :upgrade,
+      :reverse,
+      :reverse,
+      :sweep(a % 4),
+      :sweep(a),
+      :sweep(255),
+    ]
+    faults: List<Fault> = [
+      :no_fault,
+      :kill(steps),
+      :power_cut(steps),
+      :double(steps),
+      :outage(steps),
+      :full_disk,
+    ]
+    _ = world.step(actions[rng.below(actions.size)], faults[rng.below(faults.size)])
+  }
+
+  world.finish()
+}
+
+const rollout: List<Action> = [
+  :edit_some(12, 1),
+  :upgrade,
+  :edit_some(2, 2),
+  :sweep(255),
+  :reverse,
+  :remove_range(0, 90),
+  :sweep(255),
+  :sweep(9),
+  :upgrade,
+  :sweep(1),
+  :reverse,
+  :sweep(255),
+  :sweep(255),
+]
+
+test "a rollout survives a fault at each of its writes and syncs" {
+  set_time_limit(120s)
+  (victim, kind) = (each(0..rollout.size), each(0..4))
+  for steps in 0..u8(255) {
+    fault = [Fault.kill(steps), :power_cut(steps), :double(steps), :outage(steps)][kind]
+    var world = World(steps)
+    for action in rollout[..victim] { _ = world.step(action, :no_fault) }
+    finished = world.step(rollout[victim], fault)
+    world.finish()
+    if finished { return }
+  }
+
+  panic("the action never finished")
+}

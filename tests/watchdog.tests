@@ -1,0 +1,92 @@
+// Checks on a file's raw bytes. They go by the documented format, and share no code with the store.
+
+import apiece
+import apiece/device { Block, Device }
+import apiece/simulated { SimulatedDisk }
+
+fn is_new_style(block: Block) -> Bool { block[0] == 'N' }
+fn has_mark(header: Block) -> Bool { header[12] % 2 == 1 }
+
+// A disk that checks the two rules about the mark at every write. Any write may become durable at
+// once, so this covers every moment at which the power could fail.
+pub data Watchdog { disk: SimulatedDisk }
+
+pub Watchdog is Device {
+  fn size(self) -> Device.size { :blocks(u32(@disk.blocks.size)) }
+
+  fn read(edit self, at: u32, edit into: Block) -> Device.read {
+    with Device = edit @disk { Device.read(at, edit into) }
+  }
+
+  fn sync(edit self) -> Device.sync {
+    with Device = edit @disk { Device.sync() }
+  }
+
+  fn write(edit self, at: u32, block: Block) -> Device.write {
+    if is_new_style(block) {
+      for header in [u32(0), 1] {
+        expect has_mark(@disk.durable(header)) and has_mark(@disk.blocks[header])
+      }
+    }
+
+    if at < 2 and not has_mark(block) {
+      for other, contents in @disk.blocks {
+        expect not is_new_style(contents) and not is_new_style(@disk.durable(u32(other)))
+      }
+    }
+
+    with Device = edit @disk { Device.write(at, block) }
+  }
+}
+
+// Checks that the counts are true, and that each block has exactly one owner.
+pub fn audit(blocks: [Block], status: apiece.Status) {
+  header = blocks[0]
+  var owned: List<u32> = [0, 1]
+  if header.load_le32(24) != 0 { walk_tree(blocks, header.load_le32(24), edit owned) }
+  expect status.old_pages == owned.count(at => blocks[at][0] == 'O')
+  expect status.new_pages == owned.count(at => is_new_style(blocks[at]))
+  expect status.needs_new_reader == has_mark(header)
+
+  chained = walk_chain(blocks, header.load_le32(44), edit owned)
+  listed = header[56..56 + 4 * header.load_le32(52)]
+  owned.extend(concat([chained, listed]).load_le32s(at => at))
+  expect owned.sorted() == List.filled_by(header.load_le32(40), at => u32(at))
+}
+
+fn walk_tree(blocks: [Block], at: u32, edit owned: List<u32>) {
+  owned.push(at)
+  for cell in cells_of(blocks[at]) {
+    if blocks[at][0] == 'B' {
+      walk_tree(blocks, cell.load_le32(0), edit owned)
+    } else if cell[0] == 1 {
+      _ = walk_chain(blocks, cell.load_le32(1), edit owned)
+    }
+  }
+}
+
+fn walk_chain(blocks: [Block], first: u32, edit owned: List<u32>) -> List<u8> {
+  var payload = List<u8>(), at = first
+  while at != 0 {
+    owned.push(at)
+    payload.extend(blocks[at][12..12 + blocks[at].load_le16(2)])
+    at = blocks[at].load_le32(4)
+  }
+
+  payload
+}
+
+fn cells_of(page: Block) -> List<[u8]> {
+  var cells = List<[u8]>(), end = 4
+  for row in 0..Int(page.load_le16(2)) {
+    if is_new_style(page) {
+      cells.push(page[page.load_le16(10 + 8 * row)..page.load_le16(12 + 8 * row)])
+    } else {
+      start = end + 4 + page.load_le16(end)
+      end = start + page.load_le16(end + 2)
+      cells.push(page[start..end])
+    }
+  }
+
+  cells
+}
