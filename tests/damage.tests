@@ -1,0 +1,62 @@
+import apiece { Problem }
+import apiece/device { Device }
+import apiece/simulated { SimulatedDisk }
+import ./helpers { finish_sweep, records_of, store_with }
+
+with Device = SimulatedDisk()
+
+test "a damaged byte is reported or harmless, and never changes a record" {
+  var store = store_with(60)
+  store.begin_upgrade()
+  store.put("photo", "x".repeat(5000))
+  records = records_of(store)
+  offset = each(0, 2, 30, 4095)
+  var reports = 0
+  for at in 0..u32(Device.blocks.size) {
+    before = Device.blocks[at]
+    Device.damage(at, offset)
+    found = records_of(apiece.open(:newer)) catch problem {
+      expect problem == :damaged(at)
+      reports += 1
+      records
+    }
+
+    expect found == records
+    expect Device.write(at, before) is :done
+  }
+
+  // The root, the leaves, and the photo's two blocks.
+  expect reports == 1 + apiece.status().old_pages + apiece.status().new_pages + 2
+}
+
+test "a page that's intact but out of date is damage" {
+  var store = apiece.open(:newer)
+  store.put("balance", "1")
+  outdated = Device.blocks[2]
+  store.put("balance", "2")
+  store.put("balance", "3")
+  expect Device.write(2, outdated) is :done
+  expect store.get("balance") fails :damaged(2)
+}
+
+test "a new-style page that can't be read keeps the mark" {
+  var store = apiece.open(:newer)
+  store.begin_upgrade()
+  store.put("a", "1")
+  store.begin_reverse()
+  Device.damage(2, 100)
+  expect finish_sweep(edit store) fails :damaged(2)
+  expect apiece.status().needs_new_reader
+}
+
+test "a disk that doesn't answer isn't taken for an empty file or a missing record" {
+  store = store_with(3)
+  Device.size.answer_next(each(:failed, :canceled))
+  expect apiece.open(:newer) fails :disk_failed
+  Device.read.answer_next(:failed)
+  expect store.get("a") fails :disk_failed
+  Device.read.answer_next(:past_the_end)
+  expect store.get("a") fails :damaged(2)
+}
+
+expect "{Problem.damaged(7)}" == "block 7 of the file is damaged"
