@@ -9,7 +9,7 @@ import ./file/problem
 import ./file/scrub
 import ./format/rows { Rows }
 import ./tree/convert
-import ./tree/lookup
+import ./tree/lookup { BranchCache }
 import ./tree/node { Node }
 import ./tree/update { Change }
 
@@ -43,7 +43,7 @@ fn status_of(saved: Header) -> Status {
 }
 
 // An open file. Every call needs the same Device that it was opened on.
-pub unique type Store { release: Release, saved: Header }
+pub unique type Store { release: Release, saved: Header, cache: BranchCache = BranchCache() }
   claim @release is :newer or not @saved.is_marked()
 
   // Only a sweep clears the mark.
@@ -117,8 +117,8 @@ fn Store.unconverted_root(self) -> Node? {
   if convert.is_needed(root, @saved.stage.leaf_kind()) { root } else { none }
 }
 
-pub fn Store.get(self, key: [u8]) -> List<u8>? fails Problem uses Device {
-  lookup.get(try node.root_of(@saved), key)
+pub fn Store.get(edit self, key: [u8]) -> List<u8>? fails Problem uses Device {
+  lookup.get(edit @cache, try node.root_of(@saved), key)
 }
 
 // Calls `visit` with each key from `start` on, in order, and its value, for as long as it returns
@@ -155,6 +155,7 @@ fn Store.check_is_current(self) fails Problem {
 }
 
 fn Store.commit(edit self, take draft: Draft, root: Node?) fails Problem {
+  @cache = BranchCache()
   @save(Header { ..@saved, root: root?.child, height: root?.height else 0, free: draft.finish() })
 }
 

@@ -50,7 +50,7 @@ test "a new-style page that can't be read keeps the mark" {
 }
 
 test "a disk that doesn't answer isn't taken for an empty file or a missing record" {
-  store = store_with(3)
+  var store = store_with(3)
   Device.size.answer_next(each(:failed, :canceled))
   expect apiece.open(:newer) fails :disk_failed
   Device.read.answer_next(:failed)

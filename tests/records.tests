@@ -80,3 +80,22 @@ test "a store that's emptied and filled again reuses its blocks" {
   expect records_of(store).is_empty()
   expect records_of(store_with(5000)).size == 5000 and Device.blocks.size == size
 }
+
+test "a repeated lookup reads only its leaf, and still sees each edit" {
+  var store = store_with(5000)
+  for round in 0..6 {
+    store.put(key_of(7), "{round}")
+    expect store.get(key_of(7)) == "{round}".bytes
+    reads = Device.reads
+    expect store.get(key_of(8)) is not none and Device.reads == reads + 1
+  }
+}
+
+test "lookups work in a file with more branches than the cache holds" {
+  var store = apiece.open(:newer), batch = Batch()
+  for n in 0..16_000 { batch.put(key_of(n).pad_end(512), "{n}".pad_end(1000)) }
+  store.apply(batch)
+  for n in 0..16_000 by 7 {
+    expect store.get(key_of(n).pad_end(512)) == "{n}".pad_end(1000).bytes
+  }
+}

@@ -5,14 +5,29 @@ import ../file/problem { Problem }
 import ../format/page
 import ./cell
 import ./node { Node }
+import ../format/rows { Rows }
 
-pub fn get(root: Node, key: [u8]) -> List<u8>? fails Problem {
+// About 8 MB, which has all the branches of a 500 MB file with short keys.
+const max_cached_branches = 1024
+
+// Decoded branches, so that most lookups read only a leaf. They're found by block, and a commit may
+// reuse a block, so a cache is good for only one version of the tree.
+pub type BranchCache { branches: Map<u32, Rows> }
+
+pub fn BranchCache.new() -> BranchCache { BranchCache { branches: Map() } }
+
+fn BranchCache.child_for(edit self, branch: Node, key: [u8]) -> Node fails Problem {
+  if @branches.size > max_cached_branches { @branches = Map() }
+  children = @branches.get_or_insert_by(branch.at(), () => branch.read_rows())
+  branch.below(children.cell(children.row_for(key)))
+}
+
+pub fn get(edit cache: BranchCache, root: Node, key: [u8]) -> List<u8>? fails Problem {
   var current = root
   while not current.is_leaf() {
     decreases current.height
 
-    children = current.read_rows()
-    current = current.below(children.cell(children.row_for(key)))
+    current = cache.child_for(current, key)
   }
 
   block = blocks.follow(current.child.link)
