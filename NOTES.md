@@ -19,3 +19,15 @@
 5. My app never freezes for a conversion. Opening takes the same work for any size of file, and a
    sweep stays within its allowance.
 6. Damage is reported, and never handed to me as a record.
+
+## Other rules
+- An allowance is counted in pages. An app that has a time budget makes small sweeps until it runs out.
+- A new file is in the old format, whichever release makes it.
+- An upgrade may begin again during or after a reversal. A finished upgrade can still be reversed.
+- An edit that leaves a page under a quarter full merges it with the next, which converts that too.
+- The file never shrinks, but its free blocks are used again. Every edit, even a removal, needs a few
+  free blocks, and fails with `:disk_full` if it can't get them.
+- A sweep that meets a damaged page fails there each time, so that file keeps its mark.
+- If one copy of the header is damaged, opening mends it from the other. If the first copy is damaged
+  between a power cut and the next launch, the last edit before the cut may be lost.
+- A file that's neither empty nor a store is refused, and left as it is.

@@ -13,6 +13,9 @@ import ./tree/lookup { BranchCache }
 import ./tree/node { Node }
 import ./tree/update { Change }
 
+// Each of these three has its own rules about the mark, and there's no other way to the disk.
+claim never uses Device.write except [Header.save, Draft.write, scrub.advance]
+
 pub type Problem = problem.Problem
 
 pub const max_key_size = rows.max_key_size
@@ -46,6 +49,11 @@ fn status_of(saved: Header) -> Status {
 pub unique type Store { release: Release, saved: Header, cache: BranchCache = BranchCache() }
   claim @release is :newer or not @saved.is_marked()
 
+  // Only begin_upgrade lets new-style pages be written.
+  claim every pub method except [begin_upgrade] {
+    if @saved.stage is :upgrading { old @saved.stage is :upgrading }
+  }
+
   // Only a sweep clears the mark.
   claim every pub method except [sweep] {
     if old @saved.is_marked() { @saved.is_marked() }
@@ -66,6 +74,11 @@ pub fn open(release: Release) -> Store fails Problem uses Device {
 // Marks the file as needing the new reader. From then on, even after a relaunch, each page that's
 // edited or swept gets the new layout. It's safe to call at every launch.
 pub fn Store.begin_upgrade(edit self) fails Problem uses Device {
+  // It does so only once the mark has been saved and synced.
+  claim if @saved.stage != old @saved.stage {
+    any Header.settle(settled) returned _ { settled.is_marked() }
+  }
+
   if @release is :older { fail :needs_newer_release }
   @check_is_current()
   if @saved.stage is :upgrading { return }

@@ -20,8 +20,13 @@ pub type Draft {
   // These become free at the commit. Until then, the saved header still leads to them.
   released: List<u32> = [],
 }
+  claim every method { @stage == old @stage }
 
-pub fn Draft.new(saved: Header) -> Draft { Draft { stage: saved.stage, free: saved.free } }
+pub fn Draft.new(saved: Header) -> Draft {
+  claim result.stage == saved.stage
+
+  Draft { stage: saved.stage, free: saved.free }
+}
 
 // Writes a block to a free place.
 pub fn Draft.write(edit self, block: Block) -> Link fails Problem {
