@@ -74,7 +74,7 @@ pub fn open(release: Release) -> Store fails Problem uses Device {
 // Marks the file as needing the new reader. From then on, even after a relaunch, each page that's
 // edited or swept gets the new layout. It's safe to call at every launch.
 pub fn Store.begin_upgrade(edit self) fails Problem uses Device {
-  // It does so only once the mark has been saved and synced.
+  // The stage changes only once the mark has been saved and synced.
   claim if @saved.stage != old @saved.stage {
     any Header.settle(settled) returned _ { settled.is_marked() }
   }
