@@ -10,7 +10,8 @@ pub type Block = [u8; block_size]
 // - Once `sync` is done, all that `read` would return survives a power cut. That includes writes
 //   from before an earlier sync that failed.
 // - A write that fails, or loses power before a sync, leaves each byte of its block either as it
-//   was or as it was written, and leaves the other blocks alone.
+//   was or as it was written, and leaves the other blocks alone. If it made the file longer, that
+//   growth may be taken back.
 pub port Device {
   // The file's size, in blocks.
   size() readonly within forever -> blocks(u32) | failed

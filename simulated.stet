@@ -15,6 +15,9 @@ pub type SimulatedDisk {
   // The first is its durable contents.
   earlier: Map<u32, List<Block>> = Map(),
 
+  // The file's size at the last sync. A power cut may take back any growth since.
+  durable_size: Size = 0,
+
   // The most blocks that the file may grow to.
   pub capacity: u32 = u32.max_value(),
 
@@ -53,10 +56,15 @@ pub SimulatedDisk is Device {
 
   fn sync(edit self) -> Device.sync {
     if not @survives_step() { return :failed }
-    @earlier = Map()
+    @make_durable()
     @syncs += 1
     :done
   }
+}
+
+fn SimulatedDisk.make_durable(edit self) {
+  @earlier = Map()
+  @durable_size = @blocks.size
 }
 
 fn SimulatedDisk.survives_step(edit self) -> Bool {
@@ -77,7 +85,8 @@ pub fn SimulatedDisk.restart(edit self) {
   @is_killed = false
 }
 
-// Restarts after a power cut. The seed chooses whether each unsynced write is kept, lost or torn.
+// Restarts after a power cut. The seed chooses whether each unsynced write is kept, lost or torn,
+// and how much of the file's unsynced growth is left.
 pub fn SimulatedDisk.cut_power(edit self, seed: Int) {
   var rng = random.new(seed)
   for at, versions in @earlier {
@@ -87,7 +96,11 @@ pub fn SimulatedDisk.cut_power(edit self, seed: Int) {
     @blocks[at] = survivor
   }
 
-  @earlier = Map()
+  if rng.chance(0.5) {
+    @blocks.truncate(@durable_size + rng.below(@blocks.size - @durable_size + 1))
+  }
+
+  @make_durable()
   @restart()
 }
 

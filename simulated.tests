@@ -53,3 +53,20 @@ test "the file grows up to the disk's capacity" {
 
   expect disk.blocks == [filled(0), filled(1)]
 }
+
+test "a power cut may take back any of the file's growth, unless it was synced" {
+  var sizes = Set<Int>()
+  for seed in 0..40 {
+    var disk = half_saved()
+    with Device = edit disk { expect Device.write(3, filled(3)) is :done }
+    disk.cut_power(seed)
+    size = disk.blocks.size
+    sizes.add(size)
+
+    // What survives one cut is durable.
+    disk.cut_power(seed + 1)
+    expect disk.blocks.size == size
+  }
+
+  expect sizes.keys().sorted() == [1, 2, 3, 4]
+}
