@@ -1,4 +1,4 @@
-// A disk in memory that can fill up, kill its app at a chosen moment, and lose power.
+// A disk in memory that can fill up, fail a call, kill its app at a chosen moment, and lose power.
 
 pub module
 
@@ -6,6 +6,11 @@ import random
 import ./device { Block, Device, block_size }
 
 const blank: Block = [0; block_size]
+
+pub type Offset = Int where 0 <= it <= block_size
+
+// Which bytes of an interrupted write reach its block. `scattered` picks them by a seed.
+pub type Landing = nothing | whole | up_to(Offset) | onward_from(Offset) | scattered(Int)
 
 pub type SimulatedDisk {
   // What a read sees, whether or not it has been synced.
@@ -23,6 +28,12 @@ pub type SimulatedDisk {
 
   // How many more writes and syncs succeed, if the app is to be killed.
   lifetime: Size? = none,
+
+  // How many more reads, writes and syncs succeed, if one of them is to fail.
+  calls_to_failure: Size? = none,
+
+  // What a write that fails leaves behind.
+  landing: Landing = :nothing,
   pub readonly is_killed: Bool = false,
   pub readonly reads: Int = 0,
   pub readonly writes: Int = 0,
@@ -37,7 +48,7 @@ pub SimulatedDisk is Device {
   }
 
   fn read(edit self, at: u32, edit into: Block) -> Device.read {
-    if @is_killed { return :failed }
+    if @is_killed or @fails_this_call() { return :failed }
     if at >= @blocks.size { return :past_the_end }
     into = @blocks[at]
     @reads += 1
@@ -45,21 +56,31 @@ pub SimulatedDisk is Device {
   }
 
   fn write(edit self, at: u32, block: Block) -> Device.write {
-    if not @survives_step() { return :failed }
-    if at >= @blocks.size and at >= @capacity { return :full }
-    @blocks.grow_to(Int(at) + 1, blank)
-    @earlier.get_or_insert(at, []).push(@blocks[at])
-    @blocks[at] = block
+    if @is_killed { return :failed }
+    has_room = at < @blocks.size or at < @capacity
+    if not @survives_step() or @fails_this_call() {
+      if has_room and @landing is not :nothing { @store(at, block, @landing) }
+      return :failed
+    }
+
+    if not has_room { return :full }
+    @store(at, block, :whole)
     @writes += 1
     :done
   }
 
   fn sync(edit self) -> Device.sync {
-    if not @survives_step() { return :failed }
+    if not @survives_step() or @fails_this_call() { return :failed }
     @make_durable()
     @syncs += 1
     :done
   }
+}
+
+fn SimulatedDisk.store(edit self, at: u32, block: Block, landing: Landing) {
+  @blocks.grow_to(Int(at) + 1, blank)
+  @earlier.get_or_insert(at, []).push(@blocks[at])
+  land(edit @blocks[at], block, landing)
 }
 
 fn SimulatedDisk.make_durable(edit self) {
@@ -75,13 +96,30 @@ fn SimulatedDisk.survives_step(edit self) -> Bool {
   not @is_killed
 }
 
+fn SimulatedDisk.fails_this_call(edit self) -> Bool {
+  calls = @calls_to_failure else return false
+  @calls_to_failure = Size.of(calls - 1)
+  calls == 0
+}
+
 // Lets this many more writes and syncs through. From the next one, every call fails until a
-// restart.
-pub fn SimulatedDisk.kill_after(edit self, steps: Size) { @lifetime = steps }
+// restart. If the kill comes during a write, `landing` says what that leaves behind.
+pub fn SimulatedDisk.kill_after(edit self, steps: Size, landing: Landing = :nothing) {
+  @lifetime = steps
+  @landing = landing
+}
+
+// Lets this many more reads, writes and syncs through, fails the next, and then works again. Unlike
+// a kill, it lets code that ignores the failure carry on and do harm.
+pub fn SimulatedDisk.fail_once_after(edit self, calls: Size, landing: Landing = :nothing) {
+  @calls_to_failure = calls
+  @landing = landing
+}
 
 // Starts the app again. As on a phone, its unsynced writes can be read, but still aren't durable.
 pub fn SimulatedDisk.restart(edit self) {
   @lifetime = none
+  @calls_to_failure = none
   @is_killed = false
 }
 
@@ -91,8 +129,8 @@ pub fn SimulatedDisk.cut_power(edit self, seed: Int) {
   var rng = random.new(seed)
   for at, versions in @earlier {
     var survivor = versions[0]
-    for written in versions[1..] { land_partly(edit survivor, written, edit rng) }
-    land_partly(edit survivor, @blocks[at], edit rng)
+    for written in versions[1..] { land(edit survivor, written, random_landing(edit rng)) }
+    land(edit survivor, @blocks[at], random_landing(edit rng))
     @blocks[at] = survivor
   }
 
@@ -104,15 +142,31 @@ pub fn SimulatedDisk.cut_power(edit self, seed: Int) {
   @restart()
 }
 
-fn land_partly(edit block: Block, written: Block, edit rng: random.Rng) {
+fn random_landing(edit rng: random.Rng) -> Landing {
   // Half of the tears are near the start, since the rest of a block is often just padding.
   limit = if rng.chance(0.5) { 64 } else { block_size }
   tear = rng.below(limit)
-  match rng.below(4) {
-    0 => {}
-    1 => block = written
-    2 => block[..tear].copy_from(written[..tear])
-    else => block[tear..].copy_from(written[tear..])
+  match rng.below(5) {
+    0 => :nothing
+    1 => :whole
+    2 => :up_to(tear)
+    3 => :onward_from(tear)
+    else => :scattered(tear)
+  }
+}
+
+fn land(edit block: Block, written: Block, landing: Landing) {
+  match landing {
+    :nothing => {}
+    :whole => block = written
+    :up_to(tear) => block[..tear].copy_from(written[..tear])
+    :onward_from(tear) => block[tear..].copy_from(written[tear..])
+    :scattered(seed) => {
+      var rng = random.new(seed)
+      for i in 0..block_size {
+        if block[i] != written[i] and rng.chance(0.5) { block[i] = written[i] }
+      }
+    }
   }
 }
 

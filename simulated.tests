@@ -70,3 +70,42 @@ test "a power cut may take back any of the file's growth, unless it was synced" 
 
   expect sizes.keys().sorted() == [1, 2, 3, 4]
 }
+
+test "a write that fails leaves the part of its block that was asked for, and it isn't durable" {
+  (landing, first, last, count) = each(
+    (Landing.nothing, 2, 2, 0),
+    (Landing.whole, 3, 3, block_size),
+    (Landing.up_to(10), 3, 2, 10),
+    (Landing.onward_from(10), 2, 3, block_size - 10),
+  )
+  var disk = half_saved()
+  if each(true, false) { disk.kill_after(0, landing) } else { disk.fail_once_after(0, landing) }
+  with Device = edit disk { expect Device.write(0, filled(3)) is :failed }
+  block = disk.blocks[0]
+  expect block[0] == first and block[block_size - 1] == last
+  expect block.count(byte => byte == 3) == count and disk.durable(0) == filled(1)
+}
+
+test "a kill can scatter a write over its block, and no later write leaves anything" {
+  var disk = half_saved()
+  disk.kill_after(0, :scattered(1))
+  with Device = edit disk {
+    expect Device.write(0, filled(3)) is :failed and Device.write(0, filled(4)) is :failed
+  }
+
+  expect disk.blocks[0].chunks(64).all(part => part.has(2) and part.has(3) and not part.has(4))
+}
+
+test "a disk that fails once works again at the next call" {
+  victim = each(0..4)
+  var disk = half_saved(), block = filled(0)
+  disk.fail_once_after(victim)
+  with Device = edit disk {
+    expect (Device.read(0, edit block) is :failed) == (victim == 0)
+    expect (Device.write(0, block) is :failed) == (victim == 1)
+    expect (Device.sync() is :failed) == (victim == 2)
+  }
+
+  disk.restart()
+  with Device = edit disk { expect Device.sync() is :done }
+}
