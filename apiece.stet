@@ -164,7 +164,12 @@ fn Store.change(edit self, changes: [Change]) fails Problem {
 // The disk has another header if a save failed partway but took effect, or if a second Store has
 // written. A write that went by ours could then overwrite live pages, or miss a change of the mark.
 fn Store.check_is_current(self) fails Problem {
+  if @saved.is_in_primary() { return }
   if header.load() != @saved { fail :must_reopen }
+
+  // A save that failed has left part of its header in the primary. That has to go before its blocks
+  // are used again, or a second torn save could supply the rest and bring it to life.
+  @saved.settle()
 }
 
 fn Store.commit(edit self, take draft: Draft, root: Node?) fails Problem {

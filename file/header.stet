@@ -151,6 +151,11 @@ fn is_torn_creation(block: Block) -> Bool {
   every i in 0..block_size { block[i] == 0 or block[i] == empty[i] }
 }
 
+// Whether the primary copy holds exactly this header.
+pub fn Header.is_in_primary(self) -> Bool fails Problem {
+  blocks.count() > primary and blocks.read_unchecked(primary) == @encode()
+}
+
 // Makes a header durable, after all that was written before it. The backup is left for the next
 // sync, which always comes before the primary is written again.
 pub fn Header.save(self) fails Problem {
