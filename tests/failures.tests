@@ -1,8 +1,10 @@
 // What a Store does after a call of its disk has failed, or once another Store has written.
 
-import apiece
+import apiece { Batch, Store }
 import apiece/device { Device }
 import apiece/simulated { SimulatedDisk }
+import ./helpers { key_of, records_of, store_with }
+import ./watchdog
 
 with Device = SimulatedDisk()
 
@@ -24,4 +26,101 @@ test "two torn saves in a row don't add up to the header of the one that was aba
   Device.restart()
   store = apiece.open(:newer)
   expect store.get("balance") == "3".bytes or (not is_saved and store.get("balance") == "1".bytes)
+}
+
+test "a sweep that can't check or erase a block keeps the mark, and comes back to that block" {
+  var store = apiece.open(:newer)
+  store.begin_upgrade()
+  store.put("a", "1")
+  store.begin_reverse()
+  store.put("a", "2")
+  expect apiece.status().new_pages == 0 and Device.blocks[2][0] == 'N'
+
+  // The sweep reads the header, reads block 2, and then erases it.
+  Device.fail_once_after(each(1, 2))
+  expect store.sweep(100) fails :disk_failed
+  expect apiece.status().needs_new_reader and Device.blocks[2][0] == 'N'
+  expect store.sweep(100) is :done and Device.blocks.all(block => block[0] != 'N')
+}
+
+test "a launch, a lookup and a scan report any call that fails, and work when they're tried again" {
+  var store = store_with(100)
+  store.begin_upgrade()
+  store.put("photo", "x".repeat(5000))
+  records = records_of(store)
+  Device.fail_once_after(each(0..4))
+  expect apiece.open(:newer) fails :disk_failed
+
+  // A lookup reads the root, a leaf and the photo's two blocks. A scan reads five more leaves.
+  Device.fail_once_after(each(0..4))
+  expect store.get("photo") fails :disk_failed
+  Device.fail_once_after(each(0..9))
+  expect records_of(store) fails :disk_failed
+  expect store.get("photo") == "x".repeat(5000).bytes and records_of(apiece.open(:newer)) == records
+}
+
+test "an edit that can't read the chain of free blocks fails, and loses none of them" {
+  var store = apiece.open(:newer)
+  store.put("video", "x".repeat(600 * 4084))
+  store.remove("video")
+
+  // This uses up the free blocks that the header lists.
+  for n in 0..200 {
+    if Device.blocks[0].load_le32(52) <= 1 { break }
+    store.put("{n}", "x".repeat(2000))
+  }
+
+  size = Device.blocks.size
+  expect Device.blocks[0].load_le32(44) != 0
+
+  // It reads the header and a page or two, and has to read the chain by its second write.
+  Device.fail_once_after(each(0..7))
+  expect store.put("photo", "x".repeat(5000)) fails :disk_failed
+  store.put("photo", "x".repeat(5000))
+  expect Device.blocks[0].load_le32(44) == 0 and Device.blocks.size == size
+  watchdog.audit(Device.blocks, apiece.status())
+}
+
+type Call = put | remove | apply | begin_upgrade | begin_reverse | sweep
+
+fn make(call: Call, edit store: Store) {
+  var batch = Batch()
+  batch.put("late", "")
+  match call {
+    :put => store.put("late", "")
+    :remove => store.remove(key_of(0))
+    :apply => store.apply(batch)
+    :begin_upgrade => store.begin_upgrade()
+    :begin_reverse => store.begin_reverse()
+    :sweep => _ = store.sweep(100)
+  }
+}
+
+// A store that's in the old format, upgrading, reversing, or checking for discarded pages.
+fn store_at(phase: Int) -> Store {
+  var store = store_with(40)
+  if phase >= 1 {
+    store.begin_upgrade()
+    _ = store.sweep(1)
+  }
+
+  if phase >= 2 { store.begin_reverse() }
+  if phase >= 3 { _ = store.sweep(100) }
+  store
+}
+
+test "a store that's out of date writes nothing, whatever it's asked to do" {
+  var stale = store_at(each(0..4)), current = apiece.open(:newer)
+  current.put("later", "edit")
+  blocks = copy Device.blocks
+  expect make(each(Call.all), edit stale) fails :must_reopen
+  expect Device.blocks == blocks
+}
+
+test "a store that can't learn the file's size writes nothing" {
+  var store = store_at(each(0..4))
+  blocks = copy Device.blocks
+  Device.size.answer_next(:failed)
+  expect make(each(Call.all), edit store) fails :disk_failed
+  expect Device.blocks == blocks
 }

@@ -3,7 +3,7 @@
 import apiece { Batch, Release, Store }
 import random
 import apiece/device { Device }
-import apiece/simulated { SimulatedDisk }
+import apiece/simulated { Landing, SimulatedDisk }
 import ./helpers { records_of }
 import ./watchdog { Watchdog, audit }
 
@@ -11,8 +11,9 @@ type Model = Map<List<u8>, List<u8>>
 type Action = edit_some(u8, u8) | remove_range(u8, u8) | upgrade | reverse | sweep(u8)
 
 // The number is how many writes and syncs get through. After an outage the same Store carries on.
-// A double fault is a kill, and then a power cut during the next launch.
-type Fault = no_fault | kill(u8) | power_cut(u8) | double(u8) | outage(u8) | full_disk
+// A double fault is a kill, and then a power cut during the next launch. A hiccup fails just one
+// call, which may be a read, and the same Store carries on.
+type Fault = no_fault | kill(u8) | power_cut(u8) | double(u8) | outage(u8) | hiccup(u8) | full_disk
 
 type World { dog: Watchdog, store: Store, model: Model, rng: random.Rng }
 
@@ -50,6 +51,12 @@ fn batch_for(action: Action, edit model: Model) -> Batch {
   batch
 }
 
+// The tears fall among the header's fields, where they can do the most harm.
+fn some_landing(edit rng: random.Rng) -> Landing {
+  tear = rng.below(64)
+  [Landing.nothing, :whole, :up_to(tear), :onward_from(tear), :scattered(tear)][rng.below(5)]
+}
+
 // Returns whether the action finished.
 fn World.step(edit self, action: Action, fault: Fault) -> Bool {
   var after = copy @model, finished = true
@@ -57,10 +64,12 @@ fn World.step(edit self, action: Action, fault: Fault) -> Bool {
   match fault {
     :no_fault => {}
     :kill(steps) | :power_cut(steps) | :double(steps) | :outage(steps) =>
-      @dog.disk.kill_after(steps)
+      @dog.disk.kill_after(steps, some_landing(edit @rng))
+    :hiccup(calls) => @dog.disk.fail_once_after(calls, some_landing(edit @rng))
     :full_disk => @dog.disk.capacity = 0
   }
 
+  failed_calls = @dog.failed_calls
   with Device = edit @dog {
     perform(edit @store, action, batch) catch problem {
       expect fault is not :no_fault
@@ -69,6 +78,8 @@ fn World.step(edit self, action: Action, fault: Fault) -> Bool {
     }
   }
 
+  // No failure of the disk is swallowed.
+  expect finished == (@dog.failed_calls == failed_calls)
   @recover(fault)
   records = with Device = edit @dog { records_of(@store) }
   found = Map.of_pairs(records)
@@ -98,7 +109,7 @@ fn World.recover(edit self, fault: Fault) {
   }
 
   if fault is :double(_) {
-    @dog.disk.kill_after(@rng.below(5))
+    @dog.disk.kill_after(@rng.below(5), some_landing(edit @rng))
     with Device = edit @dog {
       _ = apiece.open(:newer) catch :disk_failed {}
     }
@@ -109,7 +120,9 @@ fn World.recover(edit self, fault: Fault) {
   with Device = edit @dog {
     match fault {
       :kill(_) | :power_cut(_) | :double(_) => @store = apiece.open(:newer)
-      :outage(_) => _ = @store.sweep(0) catch :must_reopen { @store = apiece.open(:newer) }
+      :outage(_) | :hiccup(_) => _ = @store.sweep(0) catch :must_reopen {
+        @store = apiece.open(:newer)
+      }
       :no_fault | :full_disk => {}
     }
   }
@@ -145,7 +158,7 @@ test "records match a Map through any mixture of actions and faults" (steps: Ste
 
 test "records match a Map through a long life with frequent faults" {
   set_time_limit(120s)
-  seed = each(0..4)
+  seed = each(0..6)
   var world = World(seed), rng = random.new(seed)
   for _ in 0..200 {
     (a, b, steps) = (u8(rng.below(256)), u8(rng.below(256)), u8(rng.below(14)))
@@ -166,6 +179,7 @@ test "records match a Map through a long life with frequent faults" {
       :power_cut(steps),
       :double(steps),
       :outage(steps),
+      :hiccup(steps),
       :full_disk,
     ]
     _ = world.step(actions[rng.below(actions.size)], faults[rng.below(faults.size)])
@@ -190,11 +204,12 @@ const rollout: List<Action> = [
   :sweep(255),
 ]
 
-test "a rollout survives a fault at each of its writes and syncs" {
+test "a rollout survives a fault at each of its reads, writes and syncs" {
   set_time_limit(120s)
-  (victim, kind) = (each(0..rollout.size), each(0..4))
+  (victim, kind) = (each(0..rollout.size), each(0..5))
   for steps in 0..u8(255) {
-    fault = [Fault.kill(steps), :power_cut(steps), :double(steps), :outage(steps)][kind]
+    fault =
+      [Fault.kill(steps), :power_cut(steps), :double(steps), :outage(steps), :hiccup(steps)][kind]
     var world = World(steps)
     for action in rollout[..victim] { _ = world.step(action, :no_fault) }
     finished = world.step(rollout[victim], fault)

@@ -9,17 +9,21 @@ fn has_mark(header: Block) -> Bool { header[12] % 2 == 1 }
 
 // A disk that checks the two rules about the mark at every write. Any write may become durable at
 // once, so this covers every moment at which the power could fail.
-pub data Watchdog { disk: SimulatedDisk }
+pub data Watchdog { disk: SimulatedDisk, failed_calls: Int = 0 }
 
 pub Watchdog is Device {
   fn size(self) -> Device.size { :blocks(u32(@disk.blocks.size)) }
 
   fn read(edit self, at: u32, edit into: Block) -> Device.read {
-    with Device = edit @disk { Device.read(at, edit into) }
+    answer = with Device = edit @disk { Device.read(at, edit into) }
+    if answer is not :done { @failed_calls += 1 }
+    answer
   }
 
   fn sync(edit self) -> Device.sync {
-    with Device = edit @disk { Device.sync() }
+    answer = with Device = edit @disk { Device.sync() }
+    if answer is not :done { @failed_calls += 1 }
+    answer
   }
 
   fn write(edit self, at: u32, block: Block) -> Device.write {
@@ -35,7 +39,9 @@ pub Watchdog is Device {
       }
     }
 
-    with Device = edit @disk { Device.write(at, block) }
+    answer = with Device = edit @disk { Device.write(at, block) }
+    if answer is not :done { @failed_calls += 1 }
+    answer
   }
 }
 
