@@ -16,6 +16,13 @@ pub fn load_link(bytes: [u8], offset: Int) -> Link? {
   if at == 0 { none } else { Link { at, checksum: bytes.load_le32(offset + 4) } }
 }
 
+pub spec fn holds_link(bytes: [u8], offset: Int, link: Link?) -> Bool {
+  require 0 <= offset, offset + link_size <= bytes.size
+
+  bytes.load_le32(offset) == (link?.at else 0)
+    and bytes.load_le32(offset + 4) == (link?.checksum else 0)
+}
+
 pub fn store_link(edit bytes: [u8], offset: Int, link: Link?) {
   bytes.store_le32(offset, link?.at else 0)
   bytes.store_le32(offset + 4, link?.checksum else 0)

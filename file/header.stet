@@ -71,27 +71,108 @@ pub fn child_from(bytes: [u8]) -> Child? {
   Child { link, old_pages: bytes.load_le32(link_size), new_pages: bytes.load_le32(link_size + 4) }
 }
 
+// The mark as it's found on the disk, which is the lowest bit of the flags.
+pub spec fn has_mark(block: Block) -> Bool { block[12] % 2 == 1 }
+
+// What a header needs in order to read back. A link to block 0 would be taken for none.
+spec fn Header.is_sound(self) -> Bool {
+  @free.listed.size <= max_listed_free
+    and @root?.link.at != 0
+    and @free.more?.at != 0
+    and (@new_pages() == 0 or @stage is not :old_only)
+}
+
+// The layout at the top of this file, in its three parts.
+spec fn Header.is_laid_out_in(self, block: Block) -> Bool {
+  holds_stage(block[12..20], @stage)
+    and holds_tree(block[20..40], @height, @root)
+    and holds_free(block[40..], @free)
+}
+
+spec fn holds_stage(bytes: [u8], stage: Stage) -> Bool {
+  bytes.size == 8 and match stage {
+    :old_only => bytes.load_le32(0) == 0
+    :upgrading => bytes.load_le32(0) == 1
+    :reversing(unchecked) => bytes.load_le32(0) == 3 and bytes.load_le32(4) == unchecked
+  }
+}
+
+spec fn holds_tree(bytes: [u8], height: u8, root: Child?) -> Bool {
+  opaque
+  bytes.size == 20
+    and bytes.load_le32(0) == height
+    and blocks.holds_link(bytes, 4, root?.link)
+    and bytes.load_le32(12) == (root?.old_pages else 0)
+    and bytes.load_le32(16) == (root?.new_pages else 0)
+}
+
+spec fn holds_free(bytes: [u8], free: FreeBlocks) -> Bool {
+  opaque
+  16 + 4 * free.listed.size <= bytes.size
+    and bytes.load_le32(0) == free.end
+    and blocks.holds_link(bytes, 4, free.more)
+    and bytes.load_le32(12) == free.listed.size
+    and every i, at in free.listed { bytes.load_le32(16 + 4 * i) == at }
+}
+
+// A header reads back as it was written, with its stage, its counts and its free blocks.
+pub proof fn reads_back(header: Header, at: u32) {
+  claim if header.is_sound() { decode(header.encode(), at) == header }
+}
+
 fn Header.encode(self) -> Block {
   require @free.listed.size <= max_listed_free
 
-  (flags, unchecked) = match @stage {
+  claim has_mark(result) == (@stage is not :old_only)
+  claim @is_laid_out_in(result)
+  claim is_intact(result) and not page.is_new_style(result)
+
+  var block: Block = [0; block_size]
+  block[..8].copy_from(magic)
+  store_stage(edit block[12..20], @stage)
+  store_tree(edit block[20..40], @height, @root)
+  store_free(edit block[40..], @free)
+  block.store_le32(8, checksum_of(block))
+  block
+}
+
+fn store_stage(edit bytes: [u8], stage: Stage) {
+  require bytes.size == 8
+  claim holds_stage(bytes, stage)
+
+  (flags, unchecked) = match stage {
     :old_only => (u32(0), u32(0))
     :upgrading => (needs_new_reader_flag, u32(0))
     :reversing(at) => (needs_new_reader_flag | reversing_flag, at)
   }
 
-  var block: Block = [0; block_size]
-  block[..8].copy_from(magic)
-  block.store_le32(12, flags)
-  block.store_le32(16, unchecked)
-  block.store_le32(20, @height)
-  if @root is some(root) { block[24..40].copy_from(root.bytes()) }
-  block.store_le32(40, @free.end)
-  blocks.store_link(edit block, 44, @free.more)
-  block.store_le32(52, u32(@free.listed.size))
-  for i, at in @free.listed { block.store_le32(56 + 4 * i, at) }
-  block.store_le32(8, checksum_of(block))
-  block
+  bytes.store_le32(0, flags)
+  bytes.store_le32(4, unchecked)
+}
+
+fn store_tree(edit bytes: [u8], height: u8, root: Child?) {
+  require bytes.size == 20
+  claim holds_tree(bytes, height, root)
+
+  bytes.store_le32(0, height)
+  blocks.store_link(edit bytes, 4, root?.link)
+  bytes.store_le32(12, root?.old_pages else 0)
+  bytes.store_le32(16, root?.new_pages else 0)
+}
+
+fn store_free(edit bytes: [u8], free: FreeBlocks) {
+  require 16 + 4 * free.listed.size <= bytes.size
+  claim holds_free(bytes, free)
+
+  for i, at in free.listed {
+    invariant every done in 0..i { bytes.load_le32(16 + 4 * done) == free.listed[done] }
+
+    bytes.store_le32(16 + 4 * i, at)
+  }
+
+  bytes.store_le32(0, free.end)
+  blocks.store_link(edit bytes, 4, free.more)
+  bytes.store_le32(12, u32(free.listed.size))
 }
 
 fn checksum_of(block: Block) -> u32 { crc.crc32c(0, block[12..]) }
@@ -105,6 +186,9 @@ fn decode(block: Block, at: u32) -> Header fails Problem {
   claim if block.load_le32(12) > 3 { fails :needs_newer_release }
   claim if succeeds { result.is_marked() == (block.load_le32(12) % 2 == 1) }
   claim if succeeds and result.new_pages() > 0 { result.is_marked() }
+  claim every written: Header {
+    if written.is_sound() and written.is_laid_out_in(block) { succeeds and result == written }
+  }
 
   stage: Stage = match block.load_le32(12) {
     0 => :old_only
@@ -132,6 +216,30 @@ fn decode(block: Block, at: u32) -> Header fails Problem {
 
 // Reads the header, and writes nothing. A file that's yet to be made has an empty one.
 pub fn load() -> Header fails Problem {
+  claim never uses Device.write
+
+  // It returns what an intact copy says, and goes to the backup only if the primary isn't intact.
+  claim if succeeds {
+    every Device.read(at, block) returned answer {
+      answer is :done
+        and if is_intact(block) {
+          decode(block, at) == result and has_mark(block) == result.is_marked()
+        }
+    }
+  }
+
+  claim before Device.read(at, _) {
+    at == 0
+      or (at == 1
+        and any Device.read(first, block) returned :done { first == 0 and not is_intact(block) })
+  }
+
+  // With no intact copy, it only succeeds on a file that's too short to hold any page.
+  claim if succeeds {
+    (any Device.read(_, block) returned :done { is_intact(block) })
+      or (result == Header {} and any Device.size() returned :blocks(size) { size <= 1 })
+  }
+
   size = blocks.count()
   if size == 0 { return Header {} }
   first = blocks.read_unchecked(primary)
@@ -153,7 +261,20 @@ fn is_torn_creation(block: Block) -> Bool {
 
 // Whether the primary copy holds exactly this header.
 pub fn Header.is_in_primary(self) -> Bool fails Problem {
+  claim if succeeds and result { @was_seen_in(0) }
+
   blocks.count() > primary and blocks.read_unchecked(primary) == @encode()
+}
+
+// Whether a write puts this header, with its mark if it has one, in one of the header's two places.
+spec fn Header.is_written_by(self, at: u32, block: Block) -> Bool {
+  at <= 1 and block == @encode() and has_mark(block) == @is_marked()
+}
+
+// Whether a block was found to hold this header, or was given it.
+spec fn Header.was_seen_in(self, copy_at: u32) -> Bool {
+  (any Device.read(at, block) returned :done { at == copy_at and @is_written_by(at, block) })
+    or any Device.write(at, block) returned :done { at == copy_at and @is_written_by(at, block) }
 }
 
 // Makes a header durable, after all that was written before it. The backup is left for the next
@@ -165,6 +286,10 @@ pub fn Header.save(self) fails Problem {
       and after Device.write(_, _) returned _ { Device.sync returned :done }
   }
 
+  claim before Device.write(at, block) { @is_written_by(at, block) }
+
+  // The backup is written last, so by then the primary is durable.
+  claim before Device.write(at, _) { (at == 1) == (Device.write(at: 0) returned :done) }
   claim if succeeds {
     Device.write(at: 0) returned :done and Device.write(at: 1) returned :done
   }
@@ -179,6 +304,18 @@ pub fn Header.save(self) fails Problem {
 // Makes both copies durably hold this header, and writes nothing if they do already. A header that
 // was just loaded needs this too, since a killed app's writes can be read before they're durable.
 pub fn Header.settle(self) fails Problem {
+  claim before Device.write(at, block) { @is_written_by(at, block) }
+  claim if succeeds { @was_seen_in(0) and @was_seen_in(1) }
+
+  // What it found is synced, as well as what it wrote.
+  claim if succeeds {
+    after Device.read(_, _) returned _ { Device.sync returned :done }
+  }
+
+  claim if succeeds {
+    after Device.write(_, _) returned _ { Device.sync returned :done }
+  }
+
   block = @encode()
   is_saved =
     blocks.count() >= first_page and [primary, backup].all(at => blocks.read_unchecked(at) == block)
