@@ -2,9 +2,9 @@
 
 pub module
 
-import ./device { Device }
+import ./device { Block, Device }
 import ./file/draft { Draft }
-import ./file/header { Header }
+import ./file/header { Header, Stage }
 import ./file/problem
 import ./file/scrub
 import ./format/rows { Rows }
@@ -59,11 +59,69 @@ pub unique type Store { release: Release, saved: Header, cache: BranchCache = Br
     if old @saved.is_marked() { @saved.is_marked() }
   }
 
+  // The two rules about the mark, for the bytes that reach the device.
+  claim every pub method {
+    before Device.write(_, block) {
+      if block[0] == 'N' { old @saved.stage is :upgrading }
+    }
+  }
+
+  claim every pub method {
+    before Device.write(at, block) {
+      if at <= 1 and old @saved.is_marked() and not header.has_mark(block) {
+        was_scrubbed(old @saved, :old_only)
+      }
+    }
+  }
+
+  // The check for discarded pages starts at the first page, and only the check itself moves it on.
+  claim every pub method {
+    before Header.save(next) {
+      next.stage == old @saved.stage
+        or next.stage is :upgrading | :reversing(2)
+        or was_scrubbed(old @saved, next.stage)
+    }
+  }
+
+  // A Store goes by a new header only once it's durable.
+  claim every pub method except [begin_upgrade] {
+    if @saved != old @saved {
+      any Header.save(next) returned _ { next == @saved }
+    }
+  }
+
+  // A Store that's out of date writes nothing.
+  claim every pub method {
+    before Device.write(_, _) { was_found_on_disk(old @saved) }
+  }
+
+// A write that this stage allows, or of a header that neither adds the mark nor clears it.
+spec fn keeps_mark(stage: Stage, at: u32, block: Block) -> Bool {
+  stage.allows(at, block)
+    or (block[0] != 'N' and header.has_mark(block) == (stage is not :old_only))
+}
+
+spec fn was_scrubbed(saved: Header, stage: Stage) -> Bool {
+  any scrub.advance(checked, _) returned reached { checked == saved and reached == stage }
+}
+
+spec fn was_found_on_disk(saved: Header) -> Bool {
+  (any Header.is_in_primary(sought) returned true { sought == saved })
+    or any header.load() returned found { found == saved }
+}
+
 // Opens the device's file, or makes one in the old format if it's empty. It converts nothing.
 pub fn open(release: Release) -> Store fails Problem uses Device {
   claim before Device.write(_, _) {
     last header.load returned found and (release is :newer or not found.is_marked())
   }
+
+  // A Store starts from a header that's durable in both copies.
+  claim if succeeds {
+    any Header.settle(settled) returned _ { settled == result.saved }
+  }
+
+  claim if succeeds { was_found_on_disk(result.saved) }
 
   saved = header.load()
   if not release.may_open(status_of(saved)) { fail :needs_newer_release }
@@ -153,6 +211,8 @@ pub fn Store.remove(edit self, key: [u8]) fails Problem uses Device {
 pub fn Store.apply(edit self, batch: Batch) fails Problem uses Device { @change(batch.sorted()) }
 
 fn Store.change(edit self, changes: [Change]) fails Problem {
+  claim before Device.write(at, block) { keeps_mark(old @saved.stage, at, block) }
+
   if changes.any(change => change.key.size > max_key_size) { fail :key_too_long }
   if changes.is_empty() { return }
   @check_is_current()
@@ -164,6 +224,8 @@ fn Store.change(edit self, changes: [Change]) fails Problem {
 // The disk has another header if a save failed partway but took effect, or if a second Store has
 // written. A write that went by ours could then overwrite live pages, or miss a change of the mark.
 fn Store.check_is_current(self) fails Problem {
+  claim before Device.write(at, block) { keeps_mark(@saved.stage, at, block) }
+
   if @saved.is_in_primary() { return }
   if header.load() != @saved { fail :must_reopen }
 
@@ -173,6 +235,9 @@ fn Store.check_is_current(self) fails Problem {
 }
 
 fn Store.commit(edit self, take draft: Draft, root: Node?) fails Problem {
+  proved require draft.stage == @saved.stage
+  claim before Device.write(at, block) { keeps_mark(old @saved.stage, at, block) }
+
   @cache = BranchCache()
   @save(Header { ..@saved, root: root?.child, height: root?.height else 0, free: draft.finish() })
 }

@@ -1,7 +1,7 @@
 // The blocks of a change that isn't committed yet. It writes only to blocks that the saved header
 // calls free, so a draft that's abandoned or killed leaves the store as it was.
 
-import ../device { Block }
+import ../device { Block, Device }
 import ../format/page
 import ./blocks { Link }
 import ./chain
@@ -32,8 +32,10 @@ pub fn Draft.new(saved: Header) -> Draft {
 pub fn Draft.write(edit self, block: Block) -> Link fails Problem {
   // The mark alone isn't enough, since a reverse sweep doesn't look at any block twice.
   proved require if page.is_new_style(block) { @stage is :upgrading }
+  claim before Device.write(at, written) { (old @stage).allows(at, written) }
 
   at = @allocate()
+  if at < first_page { fail :damaged(at) }
   blocks.write(at, block)
   blocks.link_to(at, block)
 }
@@ -42,6 +44,8 @@ pub fn Draft.release(edit self, link: Link) { @released.push(link.at) }
 
 // Returns what will be free after the commit. What the header has no room for goes to the chain.
 pub fn Draft.finish(take self) -> FreeBlocks fails Problem {
+  claim before Device.write(at, block) { (old @stage).allows(at, block) }
+
   while @released.size >= spill_size { @spill(@released.split_off(@released.size - spill_size)) }
   if @free.listed.size + @released.size > max_listed_free {
     @spill(@free.listed.split_off(@free.listed.size - spill_size))

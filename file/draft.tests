@@ -59,6 +59,18 @@ test "small releases spill once the header is full" {
   )
 }
 
+test "a free list that names a copy of the header is damage" {
+  at = each(u32(0), 1)
+  var draft = Draft(Header { free: FreeBlocks { listed: [at] } })
+  expect draft.write(chain.encode("live", none)) fails :damaged(at)
+  expect Device.writes == 0
+}
+
+test "a file with no block numbers left is full" {
+  var draft = Draft(Header { free: FreeBlocks { end: u32.max_value() } })
+  expect draft.write(chain.encode("live", none)) fails :disk_full
+}
+
 test "freed blocks are used again" {
   expect play(List.filled(8, Round { writes: 1500, releases: 1500 })) < 3020
 }

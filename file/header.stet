@@ -39,6 +39,11 @@ pub fn Stage.leaf_kind(self) -> Kind {
   if self is :upgrading { :new_leaf } else { :old_leaf }
 }
 
+// What a change may write: never a header, and a new-style page only while upgrading.
+pub spec fn Stage.allows(self, at: u32, block: Block) -> Bool {
+  at >= 2 and (block[0] != 'N' or self is :upgrading)
+}
+
 // A subtree, and how many leaves of each layout it has.
 pub data Child { link: Link, old_pages: u32, new_pages: u32 }
 
@@ -268,7 +273,12 @@ pub fn Header.is_in_primary(self) -> Bool fails Problem {
 
 // Whether a write puts this header, with its mark if it has one, in one of the header's two places.
 spec fn Header.is_written_by(self, at: u32, block: Block) -> Bool {
-  at <= 1 and block == @encode() and has_mark(block) == @is_marked()
+  at <= 1 and @is_encoded_as(block) and has_mark(block) == @is_marked() and block[0] != 'N'
+}
+
+spec fn Header.is_encoded_as(self, block: Block) -> Bool {
+  opaque
+  block == @encode()
 }
 
 // Whether a block was found to hold this header, or was given it.

@@ -6,7 +6,7 @@
 import ../device { Device, block_size }
 import ../format/page
 import ./blocks
-import ./header { Header, Stage }
+import ./header { Header, Stage, first_page }
 import ./problem { Problem }
 
 // Checks up to `allowance` more blocks, and returns the stage to save. It does nothing unless the
@@ -17,7 +17,9 @@ pub fn advance(saved: Header, allowance: Size) -> Stage fails Problem {
   claim if succeeds and saved.new_pages() > 0 { result == saved.stage }
 
   // It erases nothing but a new-style page that it has read.
-  claim before Device.write(at, written) { written == [0; block_size] and is_found_new_style(at) }
+  claim before Device.write(at, written) {
+    at >= 2 and written == [0; block_size] and is_found_new_style(at)
+  }
 
   claim if succeeds and saved.stage is not :reversing(_) { result == saved.stage }
 
@@ -39,6 +41,7 @@ pub fn advance(saved: Header, allowance: Size) -> Stage fails Problem {
 
   :reversing(start) = saved.stage else return saved.stage
   if saved.new_pages() > 0 { return saved.stage }
+  if start < first_page { fail :damaged(start) }
   file_size = blocks.count()
   end = u32(min(start + allowance, file_size))
   for at in start..end { clean(at) }

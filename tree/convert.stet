@@ -1,6 +1,7 @@
 // Converts pages that no edit has reached. The counts in the branches lead straight to them, so
 // there is no cursor to keep, and no time goes on pages that are done.
 
+import ../device { Device }
 import ../file/draft { Draft }
 import ../file/problem { Problem }
 import ../format/page { Kind }
@@ -15,6 +16,7 @@ pub fn is_needed(current: Node, wanted: Kind) -> Bool {
 // Converts up to `allowance` leaves, and returns the new root.
 pub fn some_leaves(edit draft: Draft, root: Node, allowance: Size) -> Node? fails Problem {
   require allowance > 0
+  claim before Device.write(at, block) { (old draft.stage).allows(at, block) }
 
   var level = Rows(), remaining: Size = allowance
   rewrite(edit draft, root, edit remaining, edit level)

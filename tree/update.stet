@@ -1,5 +1,6 @@
 // Applies a batch of changes in one pass, which writes each page that they touch once.
 
+import ../device { Device }
 import ../file/draft { Draft }
 import ../file/problem { Problem }
 import ../format/page
@@ -12,6 +13,8 @@ pub data Change { key: [u8], value: [u8]? }
 
 // Returns the new root. The changes have to be sorted by key, and the last for each key wins.
 pub fn apply(edit draft: Draft, root: Node?, changes: [Change]) -> Node? fails Problem {
+  claim before Device.write(at, block) { (old draft.stage).allows(at, block) }
+
   var level = Rows()
   if root is some(top) {
     rewrite(edit draft, top, changes, edit level)
