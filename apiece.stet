@@ -7,7 +7,7 @@ import ./file/draft { Draft }
 import ./file/header { Header, Stage }
 import ./file/problem
 import ./file/scrub
-import ./format/rows { Rows }
+import ./format/rows
 import ./tree/convert
 import ./tree/lookup { BranchCache }
 import ./tree/node { Node }
@@ -250,24 +250,30 @@ fn Store.save(edit self, take next: Header) fails Problem {
 }
 
 // Edits to make together. If it has several for one key, the last wins.
-pub type Batch { edits: Rows, is_removal: List<Bool> }
+pub type Batch { bytes: List<u8>, edits: List<Edit> }
 
-pub fn Batch.new() -> Batch { Batch { edits: Rows(), is_removal: [] } }
+// Where an edit's key and value are in its batch's bytes. A removal has no value.
+type Edit { start: Size, key_end: Size, value_end: Size? }
+
+pub fn Batch.new() -> Batch { Batch { bytes: [], edits: [] } }
 
 pub fn Batch.put(edit self, key: [u8], value: [u8]) {
-  @edits.push(key, value)
-  @is_removal.push(false)
+  start = @bytes.size
+  @bytes.extend(key)
+  @bytes.extend(value)
+  @edits.push(Edit { start, key_end: start + key.size, value_end: @bytes.size })
 }
 
 pub fn Batch.remove(edit self, key: [u8]) {
-  @edits.push(key, [])
-  @is_removal.push(true)
+  start = @bytes.size
+  @bytes.extend(key)
+  @edits.push(Edit { start, key_end: @bytes.size, value_end: none })
 }
 
 fn Batch.sorted(self) -> List<Change> {
-  var changes = List.filled_by(@edits.count(), i => Change {
-    key: @edits.key(i),
-    value: if @is_removal[i] { none } else { @edits.cell(i) },
+  var changes = @edits.map(span => Change {
+    key: @bytes[span.start..span.key_end],
+    value: if span.value_end is some(end) { @bytes[span.key_end..end] } else { none },
   })
 
   changes.sort_by(change => change.key)
