@@ -10,7 +10,7 @@
 //      for each row: the suffix of its key, its cell
 
 import ../device { Block, block_size }
-import ./rows { Malformed, Rows, max_cell_size, max_key_size }
+import ./rows { Malformed, Row, Rows, max_cell_size, max_key_size }
 
 const first_slot = 6
 const slot_size = 8
@@ -21,29 +21,139 @@ pub fn size_for(count: Int, payload: Int, prefix_size: Int) -> Int {
   slot_at(count) + payload - (count - 1) * prefix_size
 }
 
+pub spec fn size_of(items: [Row], prefix_size: Int) -> Int {
+  first_slot + items.size * slot_size + rows.payload_of(items) - (items.size - 1) * prefix_size
+}
+
+// Whether there are some rows, and their keys start with the same `prefix_size` bytes.
+pub spec fn share_prefix(items: [Row], prefix_size: Int) -> Bool {
+  items.size > 0 and prefix_size >= 0 and items[0].key.size >= prefix_size and every row in items {
+    row.key.size >= prefix_size and row.key[..prefix_size] == items[0].key[..prefix_size]
+  }
+}
+
+// Whether a page has exactly these rows.
+pub spec fn holds(page: Block, items: [Row]) -> Bool {
+  page.load_le16(2) == items.size
+    and page.slice(first_slot + items.size * slot_size, page.load_le16(4)) is some(prefix)
+    and every i, row in items { holds_row(page, i, prefix, row) }
+}
+
+spec fn holds_row(page: Block, i: Int, prefix: [u8], row: Row) -> Bool {
+  opaque
+  slot = first_slot + i * slot_size
+  0 <= i < max_rows
+    and row.is_within_limits()
+    and prefix.size <= row.key.size
+    and row.key[..prefix.size] == prefix
+    and page.load_le32(slot) == hint_of(row.key[prefix.size..])
+    and lies_between(page, slot - 2, slot + 4, row.key[prefix.size..])
+    and lies_between(page, slot + 4, slot + 6, row.cell)
+}
+
+// Whether `bytes` run from the offset that's stored at `start_at` to the one at `end_at`.
+spec fn lies_between(page: Block, start_at: Int, end_at: Int, bytes: [u8]) -> Bool {
+  require 0 <= start_at <= end_at <= block_size - 2
+
+  start = page.load_le16(start_at)
+  page.load_le16(end_at) == start + bytes.size and appears_at(page, bytes, start)
+}
+
+spec fn row_start(page: Block, i: Int) -> Int {
+  if 0 <= i <= max_rows { page.load_le16(first_slot + i * slot_size - 2) } else { 0 }
+}
+
 // Lays out the rows `first..end`, which have to fit, and whose keys share `prefix_size` bytes.
 pub fn encode(source: Rows, first: Int, end: Int, prefix_size: Int, edit page: Block) {
+  spec items = source.items()[first..end]
+
+  proved require 0 <= first < end <= source.count(), share_prefix(items, prefix_size)
+  proved require size_of(items, prefix_size) <= block_size
+  claim never panics
+  claim holds(page, items) and page[0] == (old page)[0]
+
+  spec prefix = items[0].key[..prefix_size]
+  spec slots_end = first_slot + items.size * slot_size
+  proof payload_covers_prefixes(items, prefix_size, 0)
   var at = slot_at(end - first)
   append(edit page, edit at, source.key(first)[..prefix_size])
   page.store_le16(2, u16(end - first))
   page.store_le16(4, u16(at))
   for row in first..end {
-    slot = slot_at(row - first)
-    suffix = source.key(row)[prefix_size..]
-    page.store_le32(slot, hint_of(suffix))
-    append(edit page, edit at, suffix)
-    page.store_le16(slot + 4, u16(at))
-    append(edit page, edit at, source.cell(row))
-    page.store_le16(slot + 6, u16(at))
+    spec done = row - first
+
+    invariant at == slots_end + rows.payload_of(items[..done]) - (done - 1) * prefix_size
+    invariant at == row_start(page, done) and slots_end + prefix_size <= at
+    invariant page.load_le16(2) == items.size and page[0] == (old page)[0]
+    invariant page.load_le16(4) == slots_end + prefix_size and appears_at(page, prefix, slots_end)
+    invariant every i in 0..done + 1 { slots_end <= row_start(page, i) <= at }
+    invariant every i in 0..done { holds_row(page, i, prefix, items[i]) }
+
+    proof rows.payload_grows(items, done)
+    proof payload_covers_prefixes(items, prefix_size, done + 1)
+    spec before = page
+    put_row(
+      edit page,
+      edit at,
+      slot_at(row - first),
+      source.key(row)[prefix_size..],
+      source.cell(row),
+    )
+    prove every i in 0..done + 1 { row_start(page, i) == row_start(before, i) }
+    prove every i in 0..done { holds_row(page, i, prefix, items[i]) } by {
+      row_is_kept(before, page, i, prefix, items[i])
+    }
+  }
+}
+
+fn put_row(edit page: Block, edit at: Int, slot: Int, suffix: [u8], cell: [u8]) {
+  proved require first_slot <= slot,
+    slot + slot_size <= at,
+    at + suffix.size + cell.size <= block_size
+  proved require page.load_le16(slot - 2) == at
+  claim never panics
+  claim at == old at + suffix.size + cell.size and page.load_le32(slot) == hint_of(suffix)
+  claim lies_between(page, slot - 2, slot + 4, suffix), lies_between(page, slot + 4, slot + 6, cell)
+  claim every i in 0..old at { slot <= i < slot + slot_size or page[i] == (old page)[i] }
+
+  page.store_le32(slot, hint_of(suffix))
+  append(edit page, edit at, suffix)
+  page.store_le16(slot + 4, u16(at))
+  append(edit page, edit at, cell)
+  page.store_le16(slot + 6, u16(at))
+}
+
+proof fn row_is_kept(before: Block, after: Block, i: Int, prefix: [u8], row: Row) {
+  require holds_row(before, i, prefix, row)
+  require every k in 0..first_slot + (i + 1) * slot_size { after[k] == before[k] }
+  require every k in row_start(before, i)..row_start(before, i + 1) { after[k] == before[k] }
+  claim holds_row(after, i, prefix, row)
+}
+
+proof fn payload_covers_prefixes(items: [Row], prefix_size: Int, done: Int) {
+  require share_prefix(items, prefix_size), 0 <= done <= items.size
+  decreases items.size - done
+  claim rows.payload_of(items) - rows.payload_of(items[..done]) >= (items.size - done) * prefix_size
+
+  if done < items.size {
+    rows.payload_grows(items, done)
+    payload_covers_prefixes(items, prefix_size, done + 1)
   }
 }
 
 // Adds a page's rows to `into`.
 pub fn decode(page: Block, edit into: Rows) fails Malformed {
   claim never panics
+  claim every items: List<Row> {
+    if holds(page, items) { succeeds and into.items() == (old into).items() + items }
+  }
 
   (count, prefix) = count_and_prefix(page)
   for row in 0..count {
+    invariant every items: List<Row> {
+      if holds(page, items) { into.items() == (old into).items() + items[..row] }
+    }
+
     (suffix, cell) = suffix_and_cell(page, row)
     if prefix.size + suffix.size > max_key_size or cell.size > max_cell_size { fail Malformed {} }
     into.push(suffix, cell, prefix)
