@@ -33,6 +33,7 @@ pub spec fn Rows.items(self) -> [Row] {
 }
 
 pub spec fn is_in_key_order(items: [Row]) -> Bool {
+  opaque
   every j in 0..items.size {
     every i in 0..j { items[i].key < items[j].key }
   }

@@ -39,6 +39,10 @@ pub spec fn holds(page: Block, items: [Row]) -> Bool {
     and every i, row in items { holds_row(page, i, prefix, row) }
 }
 
+spec fn prefix_of(page: Block) -> [u8] {
+  page.slice(first_slot + page.load_le16(2) * slot_size, page.load_le16(4)) else []
+}
+
 spec fn holds_row(page: Block, i: Int, prefix: [u8], row: Row) -> Bool {
   opaque
   slot = first_slot + i * slot_size
@@ -164,12 +168,24 @@ pub fn decode(page: Block, edit into: Rows) fails Malformed {
 pub fn find(page: Block, key: [u8]) -> [u8]? fails Malformed {
   from page
   claim never panics
+  claim every items: List<Row> {
+    if holds(page, items) and rows.is_in_key_order(items) {
+      succeeds and rows.is_cell_for(items, key, result)
+    }
+  }
 
   (count, prefix) = count_and_prefix(page)
   wanted = try key.strip_prefix(prefix)
   wanted_hint = hint_of(wanted)
   var low = 0, high = count
   while low < high {
+    invariant 0 <= low <= high <= count
+    invariant every items: List<Row> {
+      if holds(page, items) and rows.is_in_key_order(items) {
+        can_only_be_in(items, key, low, high)
+      }
+    }
+
     middle = (low + high) / 2
     found_hint = page.load_le32(slot_at(middle))
     var is_before = found_hint < wanted_hint
@@ -179,16 +195,64 @@ pub fn find(page: Block, key: [u8]) -> [u8]? fails Malformed {
       is_before = suffix < wanted
     }
 
+    prove every row: Row {
+      if holds_row(page, middle, prefix, row) { row.key != key and is_before == (row.key < key) }
+    } by {
+      hints_sort_as_suffixes(row.key[prefix.size..], wanted)
+      less_past(row.key, key, prefix.size)
+    }
+
+    prove every items: List<Row> {
+      if holds(page, items) and rows.is_in_key_order(items) {
+        if is_before {
+          can_only_be_in(items, key, middle + 1, high)
+        } else {
+          can_only_be_in(items, key, low, middle)
+        }
+      }
+    } by {
+      halves(items, key, low, middle, high)
+    }
+
     if is_before { low = middle + 1 } else { high = middle }
   }
 
   none
 }
 
+spec fn can_only_be_in(items: [Row], key: [u8], low: Int, high: Int) -> Bool {
+  opaque
+  every i, row in items { row.key != key or low <= i < high }
+}
+
+proof fn halves(items: [Row], key: [u8], low: Int, middle: Int, high: Int) {
+  require rows.is_in_key_order(items), can_only_be_in(items, key, low, high)
+  require 0 <= middle < items.size, items[middle].key != key
+  claim if items[middle].key < key {
+    can_only_be_in(items, key, middle + 1, high)
+  } else {
+    can_only_be_in(items, key, low, middle)
+  }
+}
+
 // A suffix's first four bytes, as a number that sorts as they do. It settles most steps of a search
 // without leaving the directory.
 fn hint_of(suffix: [u8]) -> u32 {
+  claim result
+    == (padded(suffix, 0) << 24)
+      + (padded(suffix, 1) << 16)
+      + (padded(suffix, 2) << 8)
+      + padded(suffix, 3)
+
   suffix.be32(0) else u32.wrap(suffix.load_le64_padded()).swap_bytes()
+}
+
+spec fn padded(bytes: [u8], at: Int) -> Int { bytes.get(at) else 0 }
+
+proof fn hints_sort_as_suffixes(a: [u8], b: [u8]) {
+  claim if hint_of(a) != hint_of(b) { (hint_of(a) < hint_of(b)) == (a < b) }
+
+  less_past(a, b, a.common_prefix(b).size)
 }
 
 fn slot_at(row: Int) -> Int { first_slot + row * slot_size }
@@ -201,6 +265,11 @@ fn count_and_prefix(page: Block) -> (Int, [u8]) fails Malformed {
 
 fn suffix_and_cell(page: Block, row: Int) -> ([u8], [u8]) fails Malformed {
   require 0 <= row < max_rows
+  claim every held: Row {
+    if holds_row(page, row, prefix_of(page), held) {
+      succeeds and result.0 == held.key[prefix_of(page).size..] and result.1 == held.cell
+    }
+  }
 
   // A row starts where the one before it ends, or the prefix does, and either end is stored just
   // before its slot.
