@@ -169,6 +169,14 @@ pub fn Store.sweep(edit self, allowance: Size) -> Progress fails Problem uses De
 
   claim if old @saved.is_marked() and not @saved.is_marked() { @saved.new_pages() == 0 }
 
+  // It either converts pages or checks blocks, and no more of them than its allowance.
+  claim if succeeds { convert.leaves_read() + scrub.clean.calls.size <= allowance }
+
+  // When an upgrade says that it's done, no old-style page is counted.
+  claim if succeeds and old @saved.stage is :upgrading {
+    (result is :done) == (@saved.old_pages() == 0)
+  }
+
   @check_is_current()
   if @unconverted_root() is some(root) {
     if allowance == 0 { return :more }
@@ -212,6 +220,7 @@ pub fn Store.apply(edit self, batch: Batch) fails Problem uses Device { @change(
 
 fn Store.change(edit self, changes: [Change]) fails Problem {
   claim before Device.write(at, block) { keeps_mark(old @saved.stage, at, block) }
+  claim before Device.write(_, _) { was_found_on_disk(old @saved) }
 
   if changes.any(change => change.key.size > max_key_size) { fail :key_too_long }
   if changes.is_empty() { return }
@@ -225,6 +234,8 @@ fn Store.change(edit self, changes: [Change]) fails Problem {
 // written. A write that went by ours could then overwrite live pages, or miss a change of the mark.
 fn Store.check_is_current(self) fails Problem {
   claim before Device.write(at, block) { keeps_mark(@saved.stage, at, block) }
+  claim before Device.write(_, _) { was_found_on_disk(@saved) }
+  claim if succeeds { was_found_on_disk(@saved) }
 
   if @saved.is_in_primary() { return }
   if header.load() != @saved { fail :must_reopen }

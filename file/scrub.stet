@@ -34,6 +34,7 @@ pub fn advance(saved: Header, allowance: Size) -> Stage fails Problem {
   }
 
   // It keeps to its allowance, and uses all of it unless it reaches the end.
+  claim clean.calls.size <= allowance
   claim Device.read.calls.size <= allowance, Device.write.calls.size <= allowance
   claim if succeeds and saved.new_pages() == 0 and saved.stage is :reversing(first) {
     if result is :reversing(next) { next == first + allowance }

@@ -13,9 +13,15 @@ pub fn is_needed(current: Node, wanted: Kind) -> Bool {
   if wanted is :new_leaf { current.child.old_pages > 0 } else { current.child.new_pages > 0 }
 }
 
+// How many leaves have been decoded so far, which a leaf has to be before it's converted.
+pub spec fn leaves_read() -> Int {
+  page.decode(:old_leaf).calls.size + page.decode(:new_leaf).calls.size
+}
+
 // Converts up to `allowance` leaves, and returns the new root.
 pub fn some_leaves(edit draft: Draft, root: Node, allowance: Size) -> Node? fails Problem {
   require allowance > 0
+  claim if succeeds { leaves_read() <= allowance }
   claim before Device.write(at, block) { (old draft.stage).allows(at, block) }
 
   var level = Rows(), remaining: Size = allowance
@@ -26,6 +32,8 @@ pub fn some_leaves(edit draft: Draft, root: Node, allowance: Size) -> Node? fail
 // Releases a page, and adds its rows to `out` for the caller to write.
 fn rewrite(edit draft: Draft, current: Node, edit remaining: Size, edit out: Rows) fails Problem {
   decreases current.height
+  proved require remaining > 0
+  claim if succeeds { leaves_read() == old remaining - remaining }
 
   draft.release(current.child.link)
   if current.is_leaf() {
@@ -37,6 +45,8 @@ fn rewrite(edit draft: Draft, current: Node, edit remaining: Size, edit out: Row
   var run = Rows()
   children = current.read_rows()
   for row in 0..children.count() {
+    invariant leaves_read() == old remaining - remaining
+
     child = current.below(children.cell(row))
     if remaining > 0 and is_needed(child, draft.stage.leaf_kind()) {
       rewrite(edit draft, child, edit remaining, edit run)
