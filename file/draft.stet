@@ -33,6 +33,11 @@ pub fn Draft.write(edit self, block: Block) -> Link fails Problem {
   // The mark alone isn't enough, since a reverse sweep doesn't look at any block twice.
   proved require if page.is_new_style(block) { @stage is :upgrading }
   claim before Device.write(at, written) { (old @stage).allows(at, written) }
+  claim if succeeds {
+    result.at >= 2
+      and result == blocks.link_to(result.at, block)
+      and any Device.write(at, written) returned :done { at == result.at and written == block }
+  }
 
   at = @allocate()
   if at < first_page { fail :damaged(at) }

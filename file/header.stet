@@ -63,6 +63,8 @@ pub fn Header.old_pages(self) -> u32 { @root?.old_pages else 0 }
 pub fn Header.new_pages(self) -> u32 { @root?.new_pages else 0 }
 
 pub fn Child.bytes(self) -> [u8; child_size] {
+  claim if @link.at != 0 { child_from(result) == self }
+
   var bytes = [u8(0); child_size]
   blocks.store_link(edit bytes, 0, @link)
   bytes.store_le32(link_size, @old_pages)

@@ -1,12 +1,13 @@
 // The pages form a B+ tree. A branch has a row for each child, whose key is the least key under
 // that child, and whose cell has the link and the counts.
 
-import ../file/blocks
+import ../device { Block, Device }
+import ../file/blocks { Link }
 import ../file/draft { Draft }
 import ../file/header { Child, Header }
 import ../file/problem { Problem }
 import ../format/page { Kind, Portion }
-import ../format/rows { Rows }
+import ../format/rows { Row, Rows }
 
 pub data Node { child: Child, height: u8 }
 
@@ -22,6 +23,14 @@ pub fn Node.kind(self) -> Kind {
 
 // Adds this page's rows to `into`.
 pub fn Node.read_into(self, edit into: Rows) fails Problem {
+  claim if succeeds {
+    any Device.read(at, block) returned :done {
+      blocks.link_to(at, block) == @child.link and every items: List<Row> {
+        if page.holds(@kind(), block, items) { into.items() == (old into).items() + items }
+      }
+    }
+  }
+
   block = blocks.follow(@child.link)
   page.decode(@kind(), block, edit into) catch _ { fail :damaged(@at()) }
 }
@@ -37,20 +46,82 @@ pub fn Node.below(self, cell: [u8]) -> Node fails Problem {
   Node { child: header.child_from(cell) else fail :damaged(@at()), height: @height - 1 }
 }
 
+// Whether a branch's row links to this block, which has exactly these rows. If it's a leaf, the
+// row's counts say which layout it has.
+spec fn describes(row: Row, kind: Kind, link: Link, block: Block, items: [Row]) -> Bool {
+  opaque
+  items.size > 0
+    and row.key == items[0].key
+    and row.cell.size == header.child_size
+    and header.child_from(row.cell) is some(child)
+    and child.link == link
+    and page.holds(kind, block, items)
+    and match kind {
+      :old_leaf => child.old_pages == 1 and child.new_pages == 0
+      :new_leaf => child.old_pages == 0 and child.new_pages == 1
+      :branch => true
+    }
+}
+
+spec fn leads_to(row: Row, kind: Kind, items: [Row]) -> Bool {
+  any Draft.write(_, block) returned link { describes(row, kind, link, block, items) }
+}
+
 // Empties `run` into as many pages as it needs, and adds a row for each of them to `parent`.
 pub fn write_pages(edit draft: Draft, height: u8, edit run: Rows, edit parent: Rows) fails Problem {
+  spec items = (old run).items()
+  spec wanted = if height == 0 { (old draft.stage).leaf_kind() } else { Kind.branch }
+  spec portions = page.split(wanted, old run)
+  spec start = (old parent).count()
+
+  claim if succeeds {
+    run.count() == 0
+      and parent.count() == start + portions.size
+      and parent.items()[..start] == (old parent).items()
+      and every i, portion in portions {
+        leads_to(parent.items()[start + i], wanted, items[portion.first..portion.end])
+      }
+  }
+
   kind = if height == 0 { draft.stage.leaf_kind() } else { Kind.branch }
-  for portion in page.split(kind, run) {
-    link = draft.write(page.encode(kind, run, portion))
-    (old_pages, new_pages) = count_leaves(kind, run, portion) else fail :damaged(link.at)
-    parent.push(run.key(portion.first), Child { link, old_pages, new_pages }.bytes())
+  for done, portion in page.split(kind, run) {
+    invariant parent.count() == start + done and parent.items()[..start] == (old parent).items()
+    invariant every i in 0..done {
+      leads_to(parent.items()[start + i], wanted, items[portions[i].first..portions[i].end])
+    }
+
+    write_page(edit draft, kind, run, portion, edit parent)
   }
 
   run.clear()
 }
 
+fn write_page(edit draft: Draft, kind: Kind, run: Rows, portion: Portion, edit parent: Rows)
+    fails Problem {
+  spec start = (old parent).count()
+
+  proved require portion.fits(kind, run.items())
+  proved require kind is not :new_leaf or draft.stage is :upgrading
+  claim draft.stage == old draft.stage
+  claim if succeeds {
+    parent.count() == start + 1
+      and parent.items()[..start] == (old parent).items()
+      and leads_to(parent.items()[start], kind, run.items()[portion.first..portion.end])
+  }
+
+  block = page.encode(kind, run, portion)
+  link = draft.write(block)
+  (old_pages, new_pages) = count_leaves(kind, run, portion) else fail :damaged(link.at)
+  parent.push(run.key(portion.first), Child { link, old_pages, new_pages }.bytes())
+  prove header.child_from(parent.items()[start].cell) == Child { link, old_pages, new_pages }
+  prove describes(parent.items()[start], kind, link, block, run.items()[portion.first..portion.end])
+}
+
 // The counts are always worked out from what's written, so they can't drift.
 fn count_leaves(kind: Kind, run: Rows, portion: Portion) -> (u32, u32)? {
+  claim if kind is :old_leaf { result == (1, 0) }
+  claim if kind is :new_leaf { result == (0, 1) }
+
   var old_pages: u32 = 0, new_pages: u32 = 0
   match kind {
     :old_leaf => old_pages = 1
