@@ -66,6 +66,13 @@ test "a free list that names a copy of the header is damage" {
   expect Device.writes == 0
 }
 
+test "a block of the free chain that has the wrong size is damage" {
+  block = chain.encode([9, 0, 0, 0], none)
+  blocks.write(2, block)
+  var draft = Draft(Header { free: FreeBlocks { end: 10, more: blocks.link_to(2, block) } })
+  expect draft.write(block) fails :damaged(2)
+}
+
 test "a file with no block numbers left is full" {
   var draft = Draft(Header { free: FreeBlocks { end: u32.max_value() } })
   expect draft.write(chain.encode("live", none)) fails :disk_full

@@ -29,6 +29,7 @@ test "a header reads back as it was saved" (stage: Stage) {
 test "a header's bytes are as documented" {
   words = sample.encode()[12..68].load_le32s(word => word)
   expect words == [3, 7, 1, 5, 99, 3, 4, 20, 6, 98, 2, 9, 8, 0]
+  expect sample.encode().starts_with("apiece.1") and sample.encode().load_le32(8) == 0xc5194129
 }
 
 test "a save that loses power leaves the header from before or after it" {
@@ -62,6 +63,9 @@ test "a file with no good header isn't mistaken for an empty one" {
   var damaged = sample.encode()
   damaged[30] ^= 1
   expect loaded(disk_of([damaged, damaged])) fails :damaged(0)
+  expect loaded(disk_of([damaged, [7; block_size]])) fails :damaged(0)
+  expect loaded(disk_of([[7; block_size], damaged])) fails :damaged(0)
+  expect loaded(disk_of([damaged])) fails :not_a_store
   expect loaded(disk_of([[7; block_size]])) fails :not_a_store
   expect loaded(disk_of([[0; block_size], [0; block_size], [7; block_size]])) fails :not_a_store
 }
@@ -71,4 +75,21 @@ test "a flag from a later release is refused, even if the backup lacks it" {
   later[13] = 1
   later.store_le32(8, checksum_of(later))
   expect loaded(disk_of([later, sample.encode()])) fails :needs_newer_release
+}
+
+test "damage to any byte of a header is noticed" {
+  var block = sample.encode()
+  for offset in 0..block_size {
+    block[offset] ^= 1
+    expect not is_intact(block)
+    block[offset] ^= 1
+  }
+}
+
+test "an intact header is refused if it lacks a mark that it needs, or has a number that's too large" {
+  var block = sample.encode()
+  (offset, number) = each((12, 0), (20, 256), (52, 1001))
+  block.store_le32(offset, u32(number))
+  block.store_le32(8, checksum_of(block))
+  expect loaded(disk_of([block, sample.encode()])) fails :damaged(0)
 }

@@ -1,4 +1,4 @@
-import apiece { Problem }
+import apiece { Batch, Problem }
 import apiece/device { Device }
 import apiece/simulated { SimulatedDisk }
 import ./helpers { finish_sweep, records_of, store_with }
@@ -27,6 +27,25 @@ test "a damaged byte is reported or harmless, and never changes a record" {
 
   // The root, the leaves, and the photo's two blocks.
   expect reports == 1 + apiece.status().old_pages + apiece.status().new_pages + 2
+}
+
+test "an edit or a sweep that meets damage reports it, and doesn't save a tree without those records" {
+  var store = store_with(60), batch = Batch()
+  store.put("photo", "x".repeat(5000))
+  store.begin_upgrade()
+  records = records_of(store)
+  for (key, value) in records { batch.put(key, value) }
+
+  // Blocks 5 and 6 are free, since the photo's put replaced the last leaf and the root.
+  expect Device.blocks[2..].map(block => block[0]) == "OOOOBCCOB".bytes
+  at = each(u32(2), 3, 4, 7, 8, 9, 10)
+  Device.damage(at, 100)
+  expect store.apply(batch) fails :damaged(at)
+  if Device.blocks[at][0] != 'C' { expect store.sweep(100) fails :damaged(at) }
+
+  // Inverting the byte again undoes the damage.
+  Device.damage(at, 100)
+  expect records_of(apiece.open(:newer)) == records
 }
 
 test "a page that's intact but out of date is damage" {
