@@ -54,6 +54,11 @@ pub unique type Store { release: Release, saved: Header, cache: BranchCache = Br
     if @saved.stage is :upgrading { old @saved.stage is :upgrading }
   }
 
+  // Nothing else marks the file, so the older release is never locked out by accident.
+  claim every pub method except [begin_upgrade] {
+    if @saved.is_marked() { old @saved.is_marked() }
+  }
+
   // Only a sweep clears the mark.
   claim every pub method except [sweep] {
     if old @saved.is_marked() { @saved.is_marked() }

@@ -66,6 +66,13 @@ test "a scan starts at or after its key, and stops when it's told to" {
   expect keys == List.filled_by(1000, i => key_of(2500 + i))
 }
 
+test "a scan doesn't read the pages before its key" {
+  store = store_with(5000)
+  reads = Device.reads
+  store.scan(key_of(4000), (_, _) => false)
+  expect Device.reads == reads + 3
+}
+
 data Enough {}
 
 test "a scan passes on its visitor's failure" {
@@ -98,4 +105,8 @@ test "lookups work in a file with more branches than the cache holds" {
   for n in 0..16_000 by 7 {
     expect store.get(key_of(n).pad_end(512)) == "{n}".pad_end(1000).bytes
   }
+
+  // The first key's branch has been dropped by now, so this reads more than its leaf.
+  reads = Device.reads
+  expect store.get(key_of(0).pad_end(512)) is not none and Device.reads > reads + 1
 }

@@ -91,3 +91,13 @@ test "a store that's left over from the upgrade can't write to a reversed file" 
   finish_sweep(edit store)
   expect stale.put("late", "") fails :must_reopen
 }
+
+test "a withdrawn rollout leaves an unmarked file alone at each later launch" {
+  var store = store_with(10)
+  writes = Device.writes
+  store = apiece.open(each(:older, :newer))
+  store.begin_reverse()
+  store.apply(Batch())
+  expect store.sweep(8) is :done
+  expect Device.writes == writes and not apiece.status().needs_new_reader
+}

@@ -78,3 +78,13 @@ test "a full page splits when it's converted" {
   if each(true, false) { finish_sweep(edit store) } else { store.put([0], "ten bytes!") }
   expect apiece.status().new_pages == 2 and records_of(store) == records
 }
+
+test "an edit that leaves a page under a quarter full converts the next page too" {
+  // A page has 18 of these records, and 4 of them take up just under a quarter of it.
+  (kept, old_pages) = each((5, 5), (4, 4))
+  var store = store_with(100), batch = Batch()
+  store.begin_upgrade()
+  for n in kept..18 { batch.remove(key_of(n)) }
+  store.apply(batch)
+  expect apiece.status().old_pages == old_pages
+}
