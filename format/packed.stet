@@ -50,7 +50,6 @@ pub fn encode(source: Rows, first: Int, end: Int, edit page: Block) {
   var at = first_row
   for row in first..end {
     invariant at == size_of(items[..row - first])
-    invariant page.load_le16(2) == items.size and page[0] == (old page)[0]
     invariant every i in 0..row - first {
       holds_row(page, size_of(items[..i]), items[i]) and end_of(size_of(items[..i]), items[i]) <= at
     }

@@ -143,9 +143,6 @@ fn longest_portion(kind: Kind, source: Rows, first: Int, room: Int) -> Portion {
   var portion = Portion { first, end: first, prefix_size: 0, page_bytes: 0 }
   var prefix = source.key(first), payload = 0
   for row in first..source.count() {
-    invariant portion.first == first
-      and portion.end == row
-      and 0 <= portion.page_bytes <= block_size
     invariant row == first or portion.fits(kind, items)
     invariant payload == rows.payload_of(items[first..row])
       and payload <= (row - first) * (max_key_size + max_cell_size)

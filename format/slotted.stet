@@ -9,6 +9,8 @@
 //      the prefix
 //      for each row: the suffix of its key, its cell
 
+part proofs/slotted
+
 import ../device { Block, block_size }
 import ./rows { Malformed, Row, Rows, max_cell_size, max_key_size }
 
@@ -127,24 +129,6 @@ fn put_row(edit page: Block, edit at: Int, slot: Int, suffix: [u8], cell: [u8]) 
   page.store_le16(slot + 6, u16(at))
 }
 
-proof fn row_is_kept(before: Block, after: Block, i: Int, prefix: [u8], row: Row) {
-  require holds_row(before, i, prefix, row)
-  require every k in 0..first_slot + (i + 1) * slot_size { after[k] == before[k] }
-  require every k in row_start(before, i)..row_start(before, i + 1) { after[k] == before[k] }
-  claim holds_row(after, i, prefix, row)
-}
-
-proof fn payload_covers_prefixes(items: [Row], prefix_size: Int, done: Int) {
-  require share_prefix(items, prefix_size), 0 <= done <= items.size
-  decreases items.size - done
-  claim rows.payload_of(items) - rows.payload_of(items[..done]) >= (items.size - done) * prefix_size
-
-  if done < items.size {
-    rows.payload_grows(items, done)
-    payload_covers_prefixes(items, prefix_size, done + 1)
-  }
-}
-
 // Adds a page's rows to `into`.
 pub fn decode(page: Block, edit into: Rows) fails Malformed {
   claim never panics
@@ -202,18 +186,6 @@ pub fn find(page: Block, key: [u8]) -> [u8]? fails Malformed {
       less_past(row.key, key, prefix.size)
     }
 
-    prove every items: List<Row> {
-      if holds(page, items) and rows.is_in_key_order(items) {
-        if is_before {
-          can_only_be_in(items, key, middle + 1, high)
-        } else {
-          can_only_be_in(items, key, low, middle)
-        }
-      }
-    } by {
-      halves(items, key, low, middle, high)
-    }
-
     if is_before { low = middle + 1 } else { high = middle }
   }
 
@@ -223,16 +195,6 @@ pub fn find(page: Block, key: [u8]) -> [u8]? fails Malformed {
 spec fn can_only_be_in(items: [Row], key: [u8], low: Int, high: Int) -> Bool {
   opaque
   every i, row in items { row.key != key or low <= i < high }
-}
-
-proof fn halves(items: [Row], key: [u8], low: Int, middle: Int, high: Int) {
-  require rows.is_in_key_order(items), can_only_be_in(items, key, low, high)
-  require 0 <= middle < items.size, items[middle].key != key
-  claim if items[middle].key < key {
-    can_only_be_in(items, key, middle + 1, high)
-  } else {
-    can_only_be_in(items, key, low, middle)
-  }
 }
 
 // A suffix's first four bytes, as a number that sorts as they do. It settles most steps of a search
@@ -248,12 +210,6 @@ fn hint_of(suffix: [u8]) -> u32 {
 }
 
 spec fn padded(bytes: [u8], at: Int) -> Int { bytes.get(at) else 0 }
-
-proof fn hints_sort_as_suffixes(a: [u8], b: [u8]) {
-  claim if hint_of(a) != hint_of(b) { (hint_of(a) < hint_of(b)) == (a < b) }
-
-  less_past(a, b, a.common_prefix(b).size)
-}
 
 fn slot_at(row: Int) -> Int { first_slot + row * slot_size }
 

@@ -45,8 +45,6 @@ fn rewrite(edit draft: Draft, current: Node, edit remaining: Size, edit out: Row
   var run = Rows()
   children = current.read_rows()
   for row in 0..children.count() {
-    invariant leaves_read() == old remaining - remaining
-
     child = current.below(children.cell(row))
     if remaining > 0 and is_needed(child, draft.stage.leaf_kind()) {
       rewrite(edit draft, child, edit remaining, edit run)

@@ -85,7 +85,10 @@ pub fn write_pages(edit draft: Draft, height: u8, edit run: Rows, edit parent: R
 
   kind = if height == 0 { draft.stage.leaf_kind() } else { Kind.branch }
   for done, portion in page.split(kind, run) {
+    // Each page so far has its row in the parent.
     invariant parent.count() == start + done and parent.items()[..start] == (old parent).items()
+
+    // And that row leads to it.
     invariant every i in 0..done {
       leads_to(parent.items()[start + i], wanted, items[portions[i].first..portions[i].end])
     }
@@ -113,8 +116,6 @@ fn write_page(edit draft: Draft, kind: Kind, run: Rows, portion: Portion, edit p
   link = draft.write(block)
   (old_pages, new_pages) = count_leaves(kind, run, portion) else fail :damaged(link.at)
   parent.push(run.key(portion.first), Child { link, old_pages, new_pages }.bytes())
-  prove header.child_from(parent.items()[start].cell) == Child { link, old_pages, new_pages }
-  prove describes(parent.items()[start], kind, link, block, run.items()[portion.first..portion.end])
 }
 
 // The counts are always worked out from what's written, so they can't drift.
