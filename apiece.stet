@@ -64,13 +64,14 @@ pub unique type Store { release: Release, saved: Header, cache: BranchCache = Br
     if old @saved.is_marked() { @saved.is_marked() }
   }
 
-  // The two rules about the mark, for the bytes that reach the device.
+  // A new-style page reaches the device only in a call that began while upgrading.
   claim every pub method {
     before Device.write(_, block) {
       if block[0] == 'N' { old @saved.stage is :upgrading }
     }
   }
 
+  // A header without the mark reaches it only once the check for discarded pages has finished.
   claim every pub method {
     before Device.write(at, block) {
       if at <= 1 and old @saved.is_marked() and not header.has_mark(block) {
@@ -89,13 +90,14 @@ pub unique type Store { release: Release, saved: Header, cache: BranchCache = Br
   }
 
   // A Store goes by a new header only once it's durable.
-  claim every pub method except [begin_upgrade] {
+  claim every pub method {
     if @saved != old @saved {
-      any Header.save(next) returned _ { next == @saved }
+      (any Header.save(next) returned _ { next == @saved })
+        or any Header.settle(next) returned _ { next == @saved }
     }
   }
 
-  // A Store that's out of date writes nothing.
+  // A Store writes nothing until it has found its own header on the disk.
   claim every pub method {
     before Device.write(_, _) { was_found_on_disk(old @saved) }
   }
@@ -142,6 +144,8 @@ pub fn Store.begin_upgrade(edit self) fails Problem uses Device {
     any Header.settle(settled) returned _ { settled.is_marked() }
   }
 
+  claim if succeeds { @saved == Header { ..old @saved, stage: :upgrading } }
+
   if @release is :older { fail :needs_newer_release }
   @check_is_current()
   if @saved.stage is :upgrading { return }
@@ -155,6 +159,9 @@ pub fn Store.begin_upgrade(edit self) fails Problem uses Device {
 // Turns back. From then on, even after a relaunch, each page that's edited or swept gets the old
 // layout, and the last sweep clears the mark. It's safe to call at every launch.
 pub fn Store.begin_reverse(edit self) fails Problem uses Device {
+  claim if succeeds { @saved.stage is not :upgrading }
+  claim @saved == Header { ..old @saved, stage: @saved.stage }
+
   @check_is_current()
   if @saved.stage is :upgrading {
     @save(Header { ..@saved, stage: :reversing(header.first_page) })

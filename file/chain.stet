@@ -15,11 +15,20 @@ const payload_start = 12
 
 pub const max_payload = block_size - payload_start
 
+spec fn holds(block: Block, payload: [u8], next: Link?) -> Bool {
+  opaque
+  block[0] == tag
+    and block.load_le16(2) == payload.size
+    and blocks.holds_link(block, 4, next)
+    and appears_at(block, payload, payload_start)
+}
+
 pub fn encode(payload: [u8], next: Link?) -> Block {
   require payload.size <= max_payload
 
   // Whatever its payload, it can't be mistaken for a new-style page.
   claim not page.is_new_style(result)
+  claim holds(result, payload, next)
 
   var block: Block = [0; block_size]
   block.store_le16(2, u16(payload.size))
@@ -31,6 +40,16 @@ pub fn encode(payload: [u8], next: Link?) -> Block {
 
 // Adds one block's payload to `into`, and returns the link to the next.
 pub fn read_block(link: Link, edit into: List<u8>) -> Link? fails Problem {
+  claim every blocks.follow(_) returned found {
+    every payload: List<u8> {
+      every next: Link? {
+        if holds(found, payload, next) and next?.at != 0 {
+          succeeds and result == next and into == old into + payload
+        }
+      }
+    }
+  }
+
   block = blocks.follow(link)
   size = Int(block.load_le16(2))
   if block[0] != tag or size > max_payload { fail :damaged(link.at) }
