@@ -4,6 +4,7 @@ import apiece
 import apiece/device { Device }
 import apiece/simulated { SimulatedDisk }
 import ./helpers { records_of, store_with }
+import ./watchdog { Watchdog, audit }
 
 with Device = SimulatedDisk()
 
@@ -27,4 +28,23 @@ test "a large sweep that's killed loses no record" {
   Device.sync.answer_next(:failed)
   expect store.sweep(1000) fails :disk_failed
   expect records_of(apiece.open(:newer)) == records
+}
+
+// A list in the chain has 500 blocks, so these sizes fall on and around each multiple of that.
+data Put { key: Bool, half_lists: u8, extra_blocks: u8 }
+type Puts = List<Put> where it.size <= 6
+
+test "no edit of large values overwrites a block in use, or leaks one" (puts: Puts) {
+  set_time_limit(120s)
+  var dog = Watchdog { disk: SimulatedDisk() }
+  var store = with Device = edit dog { apiece.open(:newer) }
+  for put in puts {
+    block_count = max(Int(put.half_lists % 8) * 250 + Int(put.extra_blocks % 7) - 3, 0)
+    status = with Device = edit dog {
+      store.put("{put.key}", List.filled(block_count * 4084, u8(1)))
+      apiece.status()
+    }
+
+    audit(dog.disk.blocks, status)
+  }
 }

@@ -1,15 +1,24 @@
 // Checks on a file's raw bytes. They go by the documented format, and share no code with the store.
 
 import apiece
+import crc
 import apiece/device { Block, Device }
 import apiece/simulated { SimulatedDisk }
 
 fn is_new_style(block: Block) -> Bool { block[0] == 'N' }
 fn has_mark(header: Block) -> Bool { header[12] % 2 == 1 }
+fn is_intact(header: Block) -> Bool { header.load_le32(8) == crc.crc32c(0, header[12..]) }
 
-// A disk that checks the two rules about the mark at every write. Any write may become durable at
-// once, so this covers every moment at which the power could fail.
-pub data Watchdog { disk: SimulatedDisk, failed_calls: Int = 0 }
+// A disk that checks at every write that it keeps the two rules about the mark, and harms no block
+// in use. Any write may become durable at once, so this covers every moment at which the power
+// could fail.
+pub data Watchdog {
+  disk: SimulatedDisk,
+  failed_calls: Int = 0,
+
+  // This is worked out again after a sync, or a write of a header.
+  needed: Set<u32>? = none,
+}
 
 pub Watchdog is Device {
   fn size(self) -> Device.size { :blocks(u32(@disk.blocks.size)) }
@@ -21,6 +30,7 @@ pub Watchdog is Device {
   }
 
   fn sync(edit self) -> Device.sync {
+    @needed = none
     answer = with Device = edit @disk { Device.sync() }
     if answer is not :done { @failed_calls += 1 }
     answer
@@ -39,10 +49,34 @@ pub Watchdog is Device {
       }
     }
 
+    if at < 2 {
+      @needed = none
+    } else {
+      if @needed is none { @needed = needed_by_a_launch(@disk) }
+      expect @needed is some(needed) and not needed.has(at)
+    }
+
     answer = with Device = edit @disk { Device.write(at, block) }
     if answer is not :done { @failed_calls += 1 }
     answer
   }
+}
+
+// The blocks that the next launch may use, whether the unsynced writes are kept or lost.
+fn needed_by_a_launch(disk: SimulatedDisk) -> Set<u32> {
+  var needed = Set<u32>()
+  for (primary, backup) in [(disk.blocks[0], disk.blocks[1]), (disk.durable(0), disk.durable(1))] {
+    needed.extend(in_use(disk.blocks, if is_intact(primary) { primary } else { backup }))
+  }
+
+  needed
+}
+
+fn in_use(blocks: [Block], header: Block) -> List<u32> {
+  var owned = List<u32>()
+  if header.load_le32(24) != 0 { walk_tree(blocks, header.load_le32(24), edit owned) }
+  _ = walk_chain(blocks, header.load_le32(44), edit owned)
+  owned
 }
 
 // Checks that the counts are true, and that each block has exactly one owner.
