@@ -14,7 +14,7 @@ import ./tree/node { Node }
 import ./tree/update { Change }
 
 // Each of these three has its own rules about the mark, and there's no other way to the disk.
-claim never uses Device.write except [Header.save, Draft.write, scrub.advance]
+claim never uses Device.write except [Header.save, Draft.write_at, scrub.advance]
 
 pub type Problem = problem.Problem
 

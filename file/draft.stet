@@ -40,6 +40,12 @@ pub fn Draft.write(edit self, block: Block) -> Link fails Problem {
   }
 
   at = @allocate()
+  @write_at(at, block)
+}
+
+fn Draft.write_at(self, at: u32, block: Block) -> Link fails Problem {
+  proved require if page.is_new_style(block) { @stage is :upgrading }
+
   if at < first_page { fail :damaged(at) }
   blocks.write(at, block)
   blocks.link_to(at, block)
@@ -50,23 +56,27 @@ pub fn Draft.release(edit self, link: Link) { @released.push(link.at) }
 // Returns what will be free after the commit. What the header has no room for goes to the chain.
 pub fn Draft.finish(take self) -> FreeBlocks fails Problem {
   claim before Device.write(at, block) { (old @stage).allows(at, block) }
+  claim if succeeds { result.listed.size <= max_listed_free }
 
-  while @released.size >= spill_size { @spill(@released.split_off(@released.size - spill_size)) }
-  if @free.listed.size + @released.size > max_listed_free {
-    @spill(@free.listed.split_off(@free.listed.size - spill_size))
+  // Every list gets its place before any joins the chain. Once one has joined, an allocation could
+  // take a released block from it, which the saved header still leads to.
+  var spills = List<(List<u32>, u32)>()
+  while @next_spill() is some(free_blocks) { spills.push((free_blocks, @allocate())) }
+  for (free_blocks, at) in spills {
+    var payload = List<u8>()
+    payload.put_le32s(free_blocks, block => block)
+    @free.more = @write_at(at, chain.encode(payload, @free.more))
   }
 
   @free.listed.extend(@released)
   @free
 }
 
-fn Draft.spill(edit self, free_blocks: [u32]) fails Problem {
-  var payload = List<u8>()
-  payload.put_le32s(free_blocks, at => at)
-
-  // This comes first, since it may change the link that the new block is to hold.
-  @refill()
-  @free.more = @write(chain.encode(payload, @free.more))
+// Takes out the next list of blocks for the chain, if there are too many for the header.
+fn Draft.next_spill(edit self) -> List<u32>? {
+  if @released.size >= spill_size { return @released.split_off(@released.size - spill_size) }
+  if @free.listed.size + @released.size <= max_listed_free { return none }
+  @free.listed.split_off(@free.listed.size - spill_size)
 }
 
 fn Draft.allocate(edit self) -> u32 fails Problem {
