@@ -3,7 +3,7 @@
 import apiece { Batch, Store }
 import apiece/device { Device }
 import apiece/simulated { SimulatedDisk }
-import ./helpers { key_of, records_of, store_with }
+import ./helpers { finish_sweep, key_of, records_of, store_with }
 import ./watchdog
 
 with Device = SimulatedDisk()
@@ -26,6 +26,50 @@ test "two torn saves in a row don't add up to the header of the one that was aba
   Device.restart()
   store = apiece.open(:newer)
   expect store.get("balance") == "3".bytes or (not is_saved and store.get("balance") == "1".bytes)
+}
+
+test "a torn save loses nothing, even if the backup was damaged while the file was open" {
+  var store = store_with(3)
+  records = records_of(store)
+  Device.damage(1, 100)
+  Device.kill_after(each(0..10), :up_to(20))
+  store.remove("never there") catch :disk_failed {}
+  Device.restart()
+  expect records_of(apiece.open(:newer)) == records
+}
+
+// The second Store comes back to the first one's header, but its save of that is never synced.
+test "a store doesn't trust a mark that's back in the primary but isn't durable" {
+  var first = store_with(3)
+  first.begin_upgrade()
+  var second = apiece.open(:newer)
+  second.begin_reverse()
+  finish_sweep(edit second)
+  Device.kill_after(2)
+  expect second.begin_upgrade() fails :disk_failed
+  Device.restart()
+
+  Device.kill_after(each(0..10))
+  first.put("late", "") catch :disk_failed {}
+  Device.cut_power(each(0..20))
+  expect apiece.status().needs_new_reader or Device.blocks.all(block => block[0] != 'N')
+}
+
+test "a store doesn't trust a free list that's back in the primary but isn't durable" {
+  var first = apiece.open(:newer)
+  first.put("balance", "0")
+  first.put("balance", "1")
+  var second = apiece.open(:newer)
+  second.put("balance", "2")
+  Device.kill_after(3)
+  expect second.put("balance", "1") fails :disk_failed
+  Device.restart()
+
+  Device.kill_after(1)
+  expect first.put("balance", "3") fails :disk_failed
+  Device.cut_power(each(0..20))
+  first = apiece.open(:newer)
+  expect first.get("balance") == "1".bytes or first.get("balance") == "2".bytes
 }
 
 test "a sweep that can't check or erase a block keeps the mark, and comes back to that block" {
