@@ -102,6 +102,11 @@ pub unique type Store { release: Release, saved: Header, cache: BranchCache = Br
     before Device.write(_, _) { was_found_on_disk(old @saved) }
   }
 
+  // And it writes nothing else until both copies hold that header.
+  claim every pub method {
+    before Device.write(at, block) { (old @saved).is_backed_up_for(at, block) }
+  }
+
 // A write that this stage allows, or of a header that neither adds the mark nor clears it.
 spec fn keeps_mark(stage: Stage, at: u32, block: Block) -> Bool {
   stage.allows(at, block)

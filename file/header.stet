@@ -289,6 +289,16 @@ spec fn Header.was_seen_in(self, copy_at: u32) -> Bool {
     or any Device.write(at, block) returned :done { at == copy_at and @is_written_by(at, block) }
 }
 
+// The backup is written only once the primary is durable, so a header that's in both is durable
+// too.
+pub spec fn Header.was_seen_in_both(self) -> Bool { @was_seen_in(0) and @was_seen_in(1) }
+
+// Whether a launch could go back to this header if a write were cut short, or the write only mends
+// a copy of it.
+pub spec fn Header.is_backed_up_for(self, at: u32, block: Block) -> Bool {
+  @was_seen_in_both() or @is_written_by(at, block)
+}
+
 // Makes a header durable, after all that was written before it. The backup is left for the next
 // sync, which always comes before the primary is written again.
 pub fn Header.save(self) fails Problem {
@@ -317,7 +327,7 @@ pub fn Header.save(self) fails Problem {
 // was just loaded needs this too, since a killed app's writes can be read before they're durable.
 pub fn Header.settle(self) fails Problem {
   claim before Device.write(at, block) { @is_written_by(at, block) }
-  claim if succeeds { @was_seen_in(0) and @was_seen_in(1) }
+  claim if succeeds { @was_seen_in_both() }
 
   // What it found is synced, as well as what it wrote.
   claim if succeeds {
