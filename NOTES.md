@@ -28,7 +28,7 @@
 - The file never shrinks, but its free blocks are used again. Every edit, even a removal, needs a few
   free blocks, and fails with `:disk_full` if it can't get them.
 - A sweep that meets a damaged page fails there each time, so that file keeps its mark.
-- If one copy of the header is damaged, opening mends it from the other. Any call that may write
-  begins by mending the first copy too. If that copy is damaged between a power cut and the next
-  launch, the last edit before the cut may be lost.
+- If one copy of the header is damaged, opening mends it from the other, and so does any call that
+  may write. If the first copy is damaged between a power cut and the next launch, the last edit
+  before the cut may be lost.
 - A file that's neither empty nor a store is refused, and left as it is.

@@ -104,7 +104,7 @@ pub unique type Store { release: Release, saved: Header, cache: BranchCache = Br
 
   // And it writes nothing else until both copies hold that header.
   claim every pub method {
-    before Device.write(at, block) { (old @saved).is_backed_up_for(at, block) }
+    before Device.write(at, block) { is_backed_up(old @saved, at, block) }
   }
 
 // A write that this stage allows, or of a header that neither adds the mark nor clears it.
@@ -118,8 +118,19 @@ spec fn was_scrubbed(saved: Header, stage: Stage) -> Bool {
 }
 
 spec fn was_found_on_disk(saved: Header) -> Bool {
-  (any Header.is_in_primary(sought) returned true { sought == saved })
+  (any Header.is_in_both(sought) returned true { sought == saved })
     or any header.load() returned found { found == saved }
+}
+
+// The backup is written only once the primary is durable, so a header that's in both is durable.
+spec fn was_in_both_copies(saved: Header) -> Bool {
+  (any Header.is_in_both(sought) returned true { sought == saved })
+    or any Header.settle(settled) returned _ { settled == saved }
+}
+
+// A launch could go back to this header if the write were cut short, or the write only mends it.
+spec fn is_backed_up(saved: Header, at: u32, block: Block) -> Bool {
+  was_in_both_copies(saved) or saved.is_written_by(at, block)
 }
 
 // Opens the device's file, or makes one in the old format if it's empty. It converts nothing.
@@ -238,6 +249,7 @@ pub fn Store.apply(edit self, batch: Batch) fails Problem uses Device { @change(
 fn Store.change(edit self, changes: [Change]) fails Problem {
   claim before Device.write(at, block) { keeps_mark(old @saved.stage, at, block) }
   claim before Device.write(_, _) { was_found_on_disk(old @saved) }
+  claim before Device.write(at, block) { is_backed_up(old @saved, at, block) }
 
   if changes.any(change => change.key.size > max_key_size) { fail :key_too_long }
   if changes.is_empty() { return }
@@ -252,13 +264,14 @@ fn Store.change(edit self, changes: [Change]) fails Problem {
 fn Store.check_is_current(self) fails Problem {
   claim before Device.write(at, block) { keeps_mark(@saved.stage, at, block) }
   claim before Device.write(_, _) { was_found_on_disk(@saved) }
-  claim if succeeds { was_found_on_disk(@saved) }
+  claim before Device.write(at, block) { is_backed_up(@saved, at, block) }
+  claim if succeeds { was_found_on_disk(@saved) and was_in_both_copies(@saved) }
 
-  if @saved.is_in_primary() { return }
+  if @saved.is_in_both() { return }
   if header.load() != @saved { fail :must_reopen }
 
-  // A save that failed has left part of its header in the primary. That has to go before its blocks
-  // are used again, or a second torn save could supply the rest and bring it to life.
+  // One copy is damaged, or holds part of a failed save. Unless it's mended now, a torn save could
+  // leave no good copy, or supply the rest of the failed one after its blocks have been used again.
   @saved.settle()
 }
 

@@ -266,15 +266,16 @@ fn is_torn_creation(block: Block) -> Bool {
   every i in 0..block_size { block[i] == 0 or block[i] == empty[i] }
 }
 
-// Whether the primary copy holds exactly this header.
-pub fn Header.is_in_primary(self) -> Bool fails Problem {
-  claim if succeeds and result { @was_seen_in(0) }
+// Whether both copies hold exactly this header.
+pub fn Header.is_in_both(self) -> Bool fails Problem {
+  claim if succeeds and result { @was_seen_in(0) and @was_seen_in(1) }
 
-  blocks.count() > primary and blocks.read_unchecked(primary) == @encode()
+  block = @encode()
+  blocks.count() >= first_page and [primary, backup].all(at => blocks.read_unchecked(at) == block)
 }
 
 // Whether a write puts this header, with its mark if it has one, in one of the header's two places.
-spec fn Header.is_written_by(self, at: u32, block: Block) -> Bool {
+pub spec fn Header.is_written_by(self, at: u32, block: Block) -> Bool {
   at <= 1 and @is_encoded_as(block) and has_mark(block) == @is_marked() and block[0] != 'N'
 }
 
@@ -287,16 +288,6 @@ spec fn Header.is_encoded_as(self, block: Block) -> Bool {
 spec fn Header.was_seen_in(self, copy_at: u32) -> Bool {
   (any Device.read(at, block) returned :done { at == copy_at and @is_written_by(at, block) })
     or any Device.write(at, block) returned :done { at == copy_at and @is_written_by(at, block) }
-}
-
-// The backup is written only once the primary is durable, so a header that's in both is durable
-// too.
-pub spec fn Header.was_seen_in_both(self) -> Bool { @was_seen_in(0) and @was_seen_in(1) }
-
-// Whether a launch could go back to this header if a write were cut short, or the write only mends
-// a copy of it.
-pub spec fn Header.is_backed_up_for(self, at: u32, block: Block) -> Bool {
-  @was_seen_in_both() or @is_written_by(at, block)
 }
 
 // Makes a header durable, after all that was written before it. The backup is left for the next
@@ -327,7 +318,7 @@ pub fn Header.save(self) fails Problem {
 // was just loaded needs this too, since a killed app's writes can be read before they're durable.
 pub fn Header.settle(self) fails Problem {
   claim before Device.write(at, block) { @is_written_by(at, block) }
-  claim if succeeds { @was_seen_in_both() }
+  claim if succeeds { @was_seen_in(0) and @was_seen_in(1) }
 
   // What it found is synced, as well as what it wrote.
   claim if succeeds {
@@ -338,9 +329,6 @@ pub fn Header.settle(self) fails Problem {
     after Device.write(_, _) returned _ { Device.sync returned :done }
   }
 
-  block = @encode()
-  is_saved =
-    blocks.count() >= first_page and [primary, backup].all(at => blocks.read_unchecked(at) == block)
-  if not is_saved { @save() }
+  if not @is_in_both() { @save() }
   blocks.sync()
 }

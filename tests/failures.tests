@@ -80,8 +80,8 @@ test "a sweep that can't check or erase a block keeps the mark, and comes back t
   store.put("a", "2")
   expect apiece.status().new_pages == 0 and Device.blocks[2][0] == 'N'
 
-  // The sweep reads the header, reads block 2, and then erases it.
-  Device.fail_once_after(each(1, 2))
+  // The sweep reads the header's two copies, reads block 2, and then erases it.
+  Device.fail_once_after(each(2, 3))
   expect store.sweep(100) fails :disk_failed
   expect apiece.status().needs_new_reader and Device.blocks[2][0] == 'N'
   expect store.sweep(100) is :done and Device.blocks.all(block => block[0] != 'N')
@@ -117,8 +117,8 @@ test "an edit that can't read the chain of free blocks fails, and loses none of 
   size = Device.blocks.size
   expect Device.blocks[0].load_le32(44) != 0
 
-  // It reads the header and a page or two, and has to read the chain by its second write.
-  Device.fail_once_after(each(0..7))
+  // It reads both headers and a page or two, and has to read the chain by its second write.
+  Device.fail_once_after(each(0..8))
   expect store.put("photo", "x".repeat(5000)) fails :disk_failed
   store.put("photo", "x".repeat(5000))
   expect Device.blocks[0].load_le32(44) == 0 and Device.blocks.size == size

@@ -32,7 +32,7 @@ test "a reversal keeps its place across launches, and each sweep stays small" {
     expect apiece.status().is_reversing
     (reads, writes) = (Device.reads, Device.writes)
     _ = store.sweep(4)
-    expect Device.reads - reads <= 6 and Device.writes - writes <= 8
+    expect Device.reads - reads <= 7 and Device.writes - writes <= 8
     launches += 1
     expect launches <= pages.ceil_div(4) + Device.blocks.size.ceil_div(4)
   }

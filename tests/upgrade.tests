@@ -43,7 +43,7 @@ test "a launch takes the same work for any size of file" {
   (reads, writes) = (Device.reads, Device.writes)
   store = apiece.open(:newer)
   store.begin_upgrade()
-  expect Device.reads - reads == 4 and Device.writes == writes
+  expect Device.reads - reads == 5 and Device.writes == writes
 }
 
 test "each sweep converts its allowance of pages, and touches little else" {
@@ -58,8 +58,8 @@ test "each sweep converts its allowance of pages, and touches little else" {
     (reads, writes, syncs) = (Device.reads, Device.writes, Device.syncs)
     progress = store.sweep(allowance)
 
-    // Beside the leaves, there's the header, the root, and at most two branches.
-    expect Device.reads - reads <= allowance + 4 and Device.writes - writes <= allowance + 5
+    // Beside the leaves, there are the header's two copies, the root, and at most two branches.
+    expect Device.reads - reads <= allowance + 5 and Device.writes - writes <= allowance + 5
     expect Device.syncs - syncs == 2
     left = max(left - allowance, 0)
     expect apiece.status().old_pages == left and (progress is :done) == (left == 0)
