@@ -101,3 +101,17 @@ test "a withdrawn rollout leaves an unmarked file alone at each later launch" {
   expect store.sweep(8) is :done
   expect Device.writes == writes and not apiece.status().needs_new_reader
 }
+
+test "once the status says that the older release may open the file, a power cut doesn't undo it" {
+  var store = store_with(3)
+  store.begin_upgrade()
+  store.begin_reverse()
+
+  // The header without the mark is written, and isn't synced.
+  Device.kill_after(2)
+  expect store.sweep(100) fails :disk_failed
+  Device.restart()
+  expect apiece.Release.older.may_open(apiece.status())
+  Device.cut_power(each(0..10))
+  expect records_of(apiece.open(:older)).size == 3
+}
