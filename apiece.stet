@@ -33,6 +33,21 @@ pub fn status() -> Status fails Problem uses Device {
   // The older release is never let into a file that counts a new-style page.
   claim if succeeds and Release.older.may_open(result) { result.new_pages == 0 }
 
+  // It reports the flags and counts that it read, and a power cut can't take those back.
+  claim if succeeds {
+    last header.load returned found
+      and result.needs_new_reader == (found.stage is not :old_only)
+      and result.is_reversing == (found.stage is :reversing(_))
+      and result.old_pages == (found.root?.old_pages else 0)
+      and result.new_pages == (found.root?.new_pages else 0)
+  }
+
+  claim if succeeds {
+    after Device.read(_, _) returned _ { Device.sync returned :done }
+  }
+
+  claim never uses Device.write
+
   status_of(header.load())
 }
 
