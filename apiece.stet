@@ -3,6 +3,7 @@
 pub module
 
 import ./device { Block, Device }
+import ./file/blocks
 import ./file/draft { Draft }
 import ./file/header { Header, Stage }
 import ./file/problem
@@ -48,7 +49,9 @@ pub fn status() -> Status fails Problem uses Device {
 
   claim never uses Device.write
 
-  status_of(header.load())
+  saved = header.load()
+  blocks.sync()
+  status_of(saved)
 }
 
 fn status_of(saved: Header) -> Status {

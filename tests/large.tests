@@ -4,7 +4,7 @@ import apiece
 import apiece/device { Device }
 import apiece/simulated { SimulatedDisk }
 import ./helpers { records_of, store_with }
-import ./watchdog { Watchdog, audit }
+import ./watchdog { Watchdog }
 
 with Device = SimulatedDisk()
 
@@ -40,11 +40,10 @@ test "no edit of large values overwrites a block in use, or leaks one" (puts: Pu
   var store = with Device = edit dog { apiece.open(:newer) }
   for put in puts {
     block_count = max(Int(put.half_lists % 8) * 250 + Int(put.extra_blocks % 7) - 3, 0)
-    status = with Device = edit dog {
+    with Device = edit dog {
       store.put("{put.key}", List.filled(block_count * 4084, u8(1)))
-      apiece.status()
     }
 
-    audit(dog.disk.blocks, status)
+    dog.audit()
   }
 }

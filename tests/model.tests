@@ -5,7 +5,7 @@ import random
 import apiece/device { Device }
 import apiece/simulated { Landing, SimulatedDisk }
 import ./helpers { records_of }
-import ./watchdog { Watchdog, audit }
+import ./watchdog { Watchdog }
 
 type Model = Map<List<u8>, List<u8>>
 type Action = edit_some(u8, u8) | remove_range(u8, u8) | upgrade | reverse | sweep(u8)
@@ -86,8 +86,7 @@ fn World.step(edit self, action: Action, fault: Fault) -> Bool {
   expect found == after or (not finished and found == @model)
   expect records.size == found.size and records.is_sorted()
   @model = found
-  status = with Device = edit @dog { apiece.status() }
-  audit(@dog.disk.blocks, status)
+  @dog.audit()
   finished
 }
 

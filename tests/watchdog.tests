@@ -79,6 +79,13 @@ fn in_use(blocks: [Block], header: Block) -> List<u32> {
   owned
 }
 
+// Reading the status syncs, so this uses a copy, and leaves the unsynced writes for a power cut.
+pub fn Watchdog.audit(self) {
+  var scratch = copy @disk
+  status = with Device = edit scratch { apiece.status() }
+  audit(@disk.blocks, status)
+}
+
 // Checks that the counts are true, and that each block has exactly one owner.
 pub fn audit(blocks: [Block], status: apiece.Status) {
   header = blocks[0]
