@@ -72,6 +72,24 @@ test "a store doesn't trust a free list that's back in the primary but isn't dur
   expect first.get("balance") == "1".bytes or first.get("balance") == "2".bytes
 }
 
+test "after an edit fails, a lookup or a scan doesn't deny that it was saved" {
+  var store = apiece.open(:newer)
+  store.put("balance", "1")
+
+  // The third step writes the primary.
+  steps = each(0..5)
+  Device.kill_after(steps)
+  expect store.put("balance", "2") fails :disk_failed
+  Device.restart()
+  if steps >= 3 {
+    expect store.get("balance") fails :must_reopen
+    expect records_of(store) fails :must_reopen
+    store = apiece.open(:newer)
+  }
+
+  expect store.get("balance") == if steps >= 3 { "2".bytes } else { "1".bytes }
+}
+
 test "a sweep that can't check or erase a block keeps the mark, and comes back to that block" {
   var store = apiece.open(:newer)
   store.begin_upgrade()
