@@ -116,6 +116,7 @@ fn World.recover(edit self, fault: Fault) {
     @dog.disk.cut_power(@rng.below(1 << 30))
   }
 
+  if fault is :outage(_) | :hiccup(_) { @check_reads_match_a_launch() }
   with Device = edit @dog {
     match fault {
       :kill(_) | :power_cut(_) | :double(_) => @store = apiece.open(:newer)
@@ -124,6 +125,22 @@ fn World.recover(edit self, fault: Fault) {
       }
       :no_fault | :full_disk => {}
     }
+  }
+}
+
+// A Store either refuses to read, or shows what the next launch would.
+fn World.check_reads_match_a_launch(edit self) {
+  var scratch = copy @dog.disk
+  records = with Device = edit scratch { records_of(apiece.open(:newer)) }
+  on_disk = Map.of_pairs(records)
+  with Device = edit @dog {
+    for n in 0..256 {
+      found = @store.get(key_of(n)) catch :must_reopen { continue }
+      expect found == on_disk.get(key_of(n))
+    }
+
+    scanned = records_of(@store) catch :must_reopen { return }
+    expect scanned == records
   }
 }
 
