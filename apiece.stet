@@ -64,7 +64,14 @@ fn status_of(saved: Header) -> Status {
 }
 
 // An open file. Every call needs the same Device that it was opened on.
-pub unique type Store { release: Release, saved: Header, cache: BranchCache = BranchCache() }
+pub unique type Store {
+  release: Release,
+  saved: Header,
+  cache: BranchCache = BranchCache(),
+
+  // If so, the disk may have a later header than `saved`.
+  last_save_failed: Bool = false,
+}
   claim @release is :newer or not @saved.is_marked()
 
   // Only begin_upgrade lets new-style pages be written.
@@ -243,6 +250,7 @@ fn Store.unconverted_root(self) -> Node? {
 }
 
 pub fn Store.get(edit self, key: [u8]) -> List<u8>? fails Problem uses Device {
+  @check_can_read()
   lookup.get(edit @cache, try node.root_of(@saved), key)
 }
 
@@ -250,6 +258,7 @@ pub fn Store.get(edit self, key: [u8]) -> List<u8>? fails Problem uses Device {
 // true.
 pub fn Store.scan<E>(self, start: [u8], visit: fn([u8], [u8]) -> Bool fails E) fails Problem | E
     uses Device {
+  @check_can_read()
   if node.root_of(@saved) is some(root) { _ = lookup.scan(root, start, visit) }
 }
 
@@ -293,6 +302,11 @@ fn Store.check_is_current(self) fails Problem {
   @saved.settle()
 }
 
+// A read only looks at the header after a failed save, so that most lookups read just one block.
+fn Store.check_can_read(self) fails Problem {
+  if @last_save_failed and header.load() != @saved { fail :must_reopen }
+}
+
 fn Store.commit(edit self, take draft: Draft, root: Node?) fails Problem {
   proved require draft.stage == @saved.stage
   claim before Device.write(at, block) { keeps_mark(old @saved.stage, at, block) }
@@ -304,7 +318,9 @@ fn Store.commit(edit self, take draft: Draft, root: Node?) fails Problem {
 fn Store.save(edit self, take next: Header) fails Problem {
   proved require @release is :newer or not next.is_marked()
 
+  @last_save_failed = true
   next.save()
+  @last_save_failed = false
   @saved = next
 }
 
