@@ -4,7 +4,7 @@ import apiece { Batch, Store }
 import apiece/device { Device }
 import apiece/simulated { SimulatedDisk }
 import ./helpers { finish_sweep, key_of, records_of, store_with }
-import ./watchdog
+import ./watchdog { Watchdog }
 
 with Device = SimulatedDisk()
 
@@ -88,6 +88,17 @@ test "after an edit fails, a lookup or a scan doesn't deny that it was saved" {
   }
 
   expect store.get("balance") == if steps >= 3 { "2".bytes } else { "1".bytes }
+}
+
+test "an edit that was saved doesn't fail with :disk_full" {
+  var dog = Watchdog { disk: SimulatedDisk(), blames_space: true }
+  var store = with Device = edit dog { apiece.open(:newer) }
+
+  // Only the backup's write is refused.
+  dog.disk.kill_after(4)
+  with Device = edit dog { expect store.put("balance", "1") fails :disk_failed }
+  dog.disk.restart()
+  with Device = edit dog { expect records_of(apiece.open(:newer)).size == 1 }
 }
 
 test "a sweep that can't check or erase a block keeps the mark, and comes back to that block" {

@@ -16,6 +16,9 @@ pub data Watchdog {
   disk: SimulatedDisk,
   failed_calls: Int = 0,
 
+  // Whether a failed write says :full. On a copy-on-write file system, even an overwrite can.
+  blames_space: Bool = false,
+
   // This is worked out again after a sync, or a write of a header.
   needed: Set<u32>? = none,
 }
@@ -58,7 +61,7 @@ pub Watchdog is Device {
 
     answer = with Device = edit @disk { Device.write(at, block) }
     if answer is not :done { @failed_calls += 1 }
-    answer
+    if answer is :failed and @blames_space { :full } else { answer }
   }
 }
 
