@@ -4,7 +4,7 @@ import apiece
 import apiece/device { Device }
 import apiece/simulated { SimulatedDisk }
 import ./helpers { records_of, store_with }
-import ./watchdog { Watchdog }
+import ./watchdog { Watchdog, audit }
 
 with Device = SimulatedDisk()
 
@@ -44,6 +44,6 @@ test "no edit of large values overwrites a block in use, or leaks one" (puts: Pu
       store.put("{put.key}", List.filled(block_count * 4084, u8(1)))
     }
 
-    dog.audit()
+    audit(dog.disk.blocks, dog.status())
   }
 }

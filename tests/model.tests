@@ -5,7 +5,7 @@ import random
 import apiece/device { Device }
 import apiece/simulated { Landing, SimulatedDisk }
 import ./helpers { records_of }
-import ./watchdog { Watchdog }
+import ./watchdog { Watchdog, audit }
 
 type Model = Map<List<u8>, List<u8>>
 type Action = edit_some(u8, u8) | remove_range(u8, u8) | upgrade | reverse | sweep(u8)
@@ -59,7 +59,8 @@ fn some_landing(edit rng: random.Rng) -> Landing {
 
 // Returns whether the action finished.
 fn World.step(edit self, action: Action, fault: Fault) -> Bool {
-  var after = copy @model, finished = true
+  var after = copy @model, finished = true, is_refused = false
+  status_before = @dog.status()
   batch = batch_for(action, edit after)
   match fault {
     :no_fault => {}
@@ -69,24 +70,29 @@ fn World.step(edit self, action: Action, fault: Fault) -> Bool {
     :full_disk => @dog.disk.capacity = 0
   }
 
-  failed_calls = @dog.failed_calls
+  @dog.blames_space = @rng.chance(0.5)
+  (failed_calls, refused_writes) = (@dog.failed_calls, @dog.refused_writes)
   with Device = edit @dog {
     perform(edit @store, action, batch) catch problem {
       expect fault is not :no_fault
-      expect problem == if fault is :full_disk { :disk_full } else { :disk_failed }
+      is_refused = problem is :disk_full
+      expect is_refused or problem is :disk_failed
       finished = false
     }
   }
 
   // No failure of the disk is swallowed.
   expect finished == (@dog.failed_calls == failed_calls)
+  if is_refused { expect @dog.refused_writes > refused_writes }
+  if fault is :full_disk { expect finished or is_refused }
   @recover(fault)
   records = with Device = edit @dog { records_of(@store) }
   found = Map.of_pairs(records)
   expect found == after or (not finished and found == @model)
+  if is_refused { expect found == @model and @dog.status() == status_before }
   expect records.size == found.size and records.is_sorted()
   @model = found
-  @dog.audit()
+  audit(@dog.disk.blocks, @dog.status())
   finished
 }
 

@@ -15,6 +15,7 @@ fn is_intact(header: Block) -> Bool { header.load_le32(8) == crc.crc32c(0, heade
 pub data Watchdog {
   disk: SimulatedDisk,
   failed_calls: Int = 0,
+  refused_writes: Int = 0,
 
   // Whether a failed write says :full. On a copy-on-write file system, even an overwrite can.
   blames_space: Bool = false,
@@ -61,7 +62,12 @@ pub Watchdog is Device {
 
     answer = with Device = edit @disk { Device.write(at, block) }
     if answer is not :done { @failed_calls += 1 }
-    if answer is :failed and @blames_space { :full } else { answer }
+    if answer is :full or (answer is :failed and @blames_space) {
+      @refused_writes += 1
+      return :full
+    }
+
+    answer
   }
 }
 
@@ -83,10 +89,9 @@ fn in_use(blocks: [Block], header: Block) -> List<u32> {
 }
 
 // Reading the status syncs, so this uses a copy, and leaves the unsynced writes for a power cut.
-pub fn Watchdog.audit(self) {
+pub fn Watchdog.status(self) -> apiece.Status {
   var scratch = copy @disk
-  status = with Device = edit scratch { apiece.status() }
-  audit(@disk.blocks, status)
+  with Device = edit scratch { apiece.status() }
 }
 
 // Checks that the counts are true, and that each block has exactly one owner.
