@@ -193,7 +193,7 @@ pub fn Store.begin_upgrade(edit self) fails Problem uses Device {
   next = Header { ..@saved, stage: :upgrading }
 
   // Both copies are made durable, so that the mark survives damage to either.
-  next.settle()
+  next.settle() catch cause { fail problem.when_saving(cause) }
   @saved = next
 }
 
@@ -319,7 +319,7 @@ fn Store.save(edit self, take next: Header) fails Problem {
   proved require @release is :newer or not next.is_marked()
 
   @last_save_failed = true
-  next.save()
+  next.save() catch cause { fail problem.when_saving(cause) }
   @last_save_failed = false
   @saved = next
 }

@@ -107,6 +107,7 @@ fn perform(edit store: Store, action: Action, batch: Batch) {
 
 fn World.recover(edit self, fault: Fault) {
   @dog.disk.capacity = u32.max_value()
+  @dog.blames_space = false
   if fault is :power_cut(_) {
     @dog.disk.cut_power(@rng.below(1 << 30))
   } else {
