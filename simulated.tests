@@ -109,3 +109,11 @@ test "a disk that fails once works again at the next call" {
   disk.restart()
   with Device = edit disk { expect Device.sync() is :done }
 }
+
+test "planning a failed call doesn't change how a planned kill tears its write" {
+  var disk = half_saved()
+  disk.kill_after(0, :up_to(10))
+  disk.fail_once_after(9)
+  with Device = edit disk { expect Device.write(0, filled(3)) is :failed }
+  expect disk.blocks[0].count(byte => byte == 3) == 10
+}
