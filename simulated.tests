@@ -117,3 +117,27 @@ test "planning a failed call doesn't change how a planned kill tears its write" 
   with Device = edit disk { expect Device.write(0, filled(3)) is :failed }
   expect disk.blocks[0].count(byte => byte == 3) == 10
 }
+
+// Plans a failure of the first write, or a kill at the second.
+fn plan(edit disk: SimulatedDisk, write: Int, landing: Landing) {
+  if write == 0 { disk.fail_once_after(0, landing) } else { disk.kill_after(1, landing) }
+}
+
+fn after_two_writes(take disk: SimulatedDisk) -> List<Block> {
+  with Device = edit disk {
+    for at in [u32(0), 1] { _ = Device.write(at, filled(3)) }
+  }
+
+  disk.blocks
+}
+
+test "two planned faults each leave what they would alone" (landings: [Landing; 2]) {
+  var both = half_saved()
+  for write in each([0, 1], [1, 0]) { plan(edit both, write, landings[write]) }
+  together = after_two_writes(both)
+  for write in 0..2 {
+    var alone = half_saved()
+    plan(edit alone, write, landings[write])
+    expect together.get(write) == after_two_writes(alone).get(write)
+  }
+}
