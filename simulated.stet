@@ -32,8 +32,9 @@ pub type SimulatedDisk {
   // How many more reads, writes and syncs succeed, if one of them is to fail.
   calls_to_failure: Size? = none,
 
-  // What a write that fails leaves behind.
-  landing: Landing = :nothing,
+  // What a write leaves behind if it's killed, and if it's the one call that fails.
+  kill_landing: Landing = :nothing,
+  failure_landing: Landing = :nothing,
   pub readonly is_killed: Bool = false,
   pub readonly reads: Int = 0,
   pub readonly writes: Int = 0,
@@ -59,7 +60,8 @@ pub SimulatedDisk is Device {
     if @is_killed { return :failed }
     has_room = at < @blocks.size or at < @capacity
     if not @survives_step() or @fails_this_call() {
-      if has_room and @landing is not :nothing { @store(at, block, @landing) }
+      landing = if @is_killed { @kill_landing } else { @failure_landing }
+      if has_room and landing is not :nothing { @store(at, block, landing) }
       return :failed
     }
 
@@ -106,14 +108,14 @@ fn SimulatedDisk.fails_this_call(edit self) -> Bool {
 // restart. If the kill comes during a write, `landing` says what that leaves behind.
 pub fn SimulatedDisk.kill_after(edit self, steps: Size, landing: Landing = :nothing) {
   @lifetime = steps
-  @landing = landing
+  @kill_landing = landing
 }
 
 // Lets this many more reads, writes and syncs through, fails the next, and then works again. Unlike
 // a kill, it lets code that ignores the failure carry on and do harm.
 pub fn SimulatedDisk.fail_once_after(edit self, calls: Size, landing: Landing = :nothing) {
   @calls_to_failure = calls
-  @landing = landing
+  @failure_landing = landing
 }
 
 // Starts the app again. As on a phone, its unsynced writes can be read, but still aren't durable.
