@@ -171,6 +171,11 @@ pub fn open(release: Release) -> Store fails Problem uses Device {
 
   claim if succeeds { was_found_on_disk(result.saved) }
 
+  // A header that was understood turns away only the older release, and only if it has the mark.
+  claim if last header.load returned found {
+    (fails :needs_newer_release) == (release is :older and found.stage is not :old_only)
+  }
+
   saved = header.load()
   if not release.may_open(status_of(saved)) { fail :needs_newer_release }
   saved.settle()
@@ -277,6 +282,13 @@ fn Store.change(edit self, changes: [Change]) fails Problem {
   claim before Device.write(at, block) { keeps_mark(old @saved.stage, at, block) }
   claim before Device.write(_, _) { was_found_on_disk(old @saved) }
   claim before Device.write(at, block) { is_backed_up(old @saved, at, block) }
+
+  // The tree that's saved is the one that these changes made from the last.
+  claim if succeeds and not changes.is_empty() {
+    any update.apply(_, before, applied) returned after {
+      before == node.root_of(old @saved) and applied == changes and after == node.root_of(@saved)
+    }
+  }
 
   if changes.any(change => change.key.size > max_key_size) { fail :key_too_long }
   if changes.is_empty() { return }

@@ -319,6 +319,7 @@ pub fn Header.save(self) fails Problem {
 pub fn Header.settle(self) fails Problem {
   claim before Device.write(at, block) { @is_written_by(at, block) }
   claim if succeeds { @was_seen_in(0) and @was_seen_in(1) }
+  claim never (fails :needs_newer_release)
 
   // What it found is synced, as well as what it wrote.
   claim if succeeds {
