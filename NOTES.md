@@ -9,6 +9,25 @@
 - **What is a record?** Taken as a key and a value, both bytes, kept in key order.
 - **What is "being killed"?** Taken to include a power cut, which may lose or tear any write that
   wasn't synced, in any order.
+- **Must a file survive a power cut and a damaged header together?** Taken as no. A save leaves the
+  header's second copy unsynced. If the power fails then, and the first copy is damaged before the
+  next launch, the last edit may be undone without a report, or the whole file may be unreadable.
+  The alternative is a third sync in every edit and sweep.
+- **May two Stores have a file open at once?** Taken as no, and there is no lock. Once one has
+  written, the other's edits are refused, but its reads may give old values or report damage in a
+  good file. Calls that overlap aren't protected at all. The alternative is a lock in the Device, and
+  a read of the header in every lookup.
+- **May damaged records be thrown away?** Taken as no. So a record with a damaged page or value can't
+  be replaced or removed, and a sweep that meets a damaged page fails there each time, which keeps
+  the older release out for good. The alternative is a call that discards what can't be read.
+- **Must a removal or a reversal work on a full disk?** Taken as no. Each needs free blocks, and fails
+  with `:disk_full` if it can't get them. The alternative is to keep a reserve in the file.
+- **Does an allowance limit the pages read or the pages written?** Taken as those read. Reversing one
+  page of 512-byte keys with a shared prefix can write about 60. The alternative is to convert part
+  of a page at a time.
+- **Must a reversal finish while the file grows faster than it's swept?** Taken as no. Its last part
+  has to catch up with the end of the file, so one `sweep(8)` for each new 40 KB never ends. The
+  alternative is a new field in the header, for the file's size when the reversal began.
 
 ## Rules that must always hold
 1. My file is marked as needing the new reader before any new-style page becomes durable.
@@ -24,11 +43,11 @@
 - An allowance is counted in pages. An app that has a time budget makes small sweeps until it runs out.
 - A new file is in the old format, whichever release makes it.
 - An upgrade may begin again during or after a reversal. A finished upgrade can still be reversed.
-- An edit that leaves a page under a quarter full merges it with the next, which converts that too.
-- The file never shrinks, but its free blocks are used again. Every edit, even a removal, needs a few
-  free blocks, and fails with `:disk_full` if it can't get them.
-- A sweep that meets a damaged page fails there each time, so that file keeps its mark.
+- An edit that leaves a page under a quarter full merges it with the next one in its branch, which
+  converts that too.
+- The file never shrinks, but its free blocks are used again.
+- A reversal knows a discarded new-style page by its first byte. So it also erases a block in use
+  that damage has given that byte. Reading it reports damage, before and after.
 - If one copy of the header is damaged, opening mends it from the other, and so does any call that
-  may write. If the first copy is damaged between a power cut and the next launch, the last edit
-  before the cut may be lost.
+  may write.
 - A file that's neither empty nor a store is refused, and left as it is.
