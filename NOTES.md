@@ -1,14 +1,6 @@
 # Notes
 
 ## Open questions
-- **Does a discarded page count as one that "remains"?** Taken as yes. The mark stays until no block
-  of the file holds a new-style page, even a free block or one that a killed write left behind. The
-  price is that a reverse sweep reads the whole file once.
-- **Who runs the reverse sweep?** The older release can't read the pages, so it has to be a release
-  that has the new reader, told by the app that the rollout was withdrawn.
-- **What is a record?** Taken as a key and a value, both bytes, kept in key order.
-- **What is "being killed"?** Taken to include a power cut, which may lose or tear any write that
-  wasn't synced, in any order.
 - **Must a file survive a power cut and a damaged header together?** Taken as no. A save leaves the
   header's second copy unsynced. If the power fails then, and the first copy is damaged before the
   next launch, the last edit may be undone without a report, or the whole file may be unreadable.
@@ -20,27 +12,28 @@
 - **May damaged records be thrown away?** Taken as no. So a record with a damaged page or value can't
   be replaced or removed, and a sweep that meets a damaged page fails there each time, which keeps
   the older release out for good. The alternative is a call that discards what can't be read.
-- **Must a removal or a reversal work on a full disk?** Taken as no. Each needs free blocks, and fails
-  with `:disk_full` if it can't get them. The alternative is to keep a reserve in the file.
-- **Does an allowance limit the pages read or the pages written?** Taken as those read. Reversing one
-  page of 512-byte keys with a shared prefix can write about 60. The alternative is to convert part
-  of a page at a time.
 - **Must a reversal finish while the file grows faster than it's swept?** Taken as no. Its last part
   has to catch up with the end of the file, so one `sweep(8)` for each new 40 KB never ends. The
   alternative is a new field in the header, for the file's size when the reversal began.
 
 ## Rules that must always hold
 1. My file is marked as needing the new reader before any new-style page becomes durable.
-2. That mark is cleared only when no new-style page remains.
+2. That mark is cleared only when no new-style page remains. A discarded page counts, even in a free
+   block or one that a killed write left behind.
 3. My records are identical through any mixture of upgrading, reversing and being killed. An edit
-   that returned is kept, and one that was cut short happened wholly or not at all.
+   that returned is kept, and one that was cut short happened wholly or not at all. Being killed
+   includes a power cut, which may lose or tear any write that wasn't synced, in any order.
 4. A release opens my file exactly when it can read it, and doesn't touch a file that it can't.
 5. My app never freezes for a conversion. Opening takes the same work for any size of file, and a
    sweep stays within its allowance.
 6. Damage is reported, and never handed to me as a record.
 
 ## Other rules
-- An allowance is counted in pages. An app that has a time budget makes small sweeps until it runs out.
+- A record is a key and a value, both bytes, kept in key order.
+- The newer release runs the reversal, once the app tells it that the rollout was withdrawn.
+- An allowance counts the pages read. Reversing one page of 512-byte keys with a shared prefix can
+  write about 60. An app that has a time budget makes small sweeps until it runs out.
+- A removal or a reversal needs free blocks, so it may fail with `:disk_full`, changing nothing.
 - A new file is in the old format, whichever release makes it.
 - An upgrade may begin again during or after a reversal. A finished upgrade can still be reversed.
 - An edit that leaves a page under a quarter full merges it with the next one in its branch, which
