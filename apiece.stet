@@ -122,6 +122,12 @@ pub unique type Store {
     }
   }
 
+  // After a call succeeds, either copy of the header is enough. An empty batch never reaches the
+  // disk, so `change` claims this for the other batches.
+  claim every pub method except [get, apply] {
+    if succeeds { is_durable_in_both_copies(@saved) }
+  }
+
   // A Store writes nothing until it has found its own header on the disk.
   claim every pub method {
     before Device.write(_, _) { was_found_on_disk(old @saved) }
@@ -151,6 +157,13 @@ spec fn was_found_on_disk(saved: Header) -> Bool {
 spec fn was_in_both_copies(saved: Header) -> Bool {
   (any Header.is_in_both(sought) returned true { sought == saved })
     or any Header.settle(settled) returned _ { settled == saved }
+}
+
+// Both copies were found or written with this header, and a sync has followed all of that.
+spec fn is_durable_in_both_copies(saved: Header) -> Bool {
+  (was_in_both_copies(saved) or any Header.save(next) returned _ { next == saved })
+    and (after Device.read(_, _) returned _ { Device.sync returned :done })
+    and (after Device.write(_, _) returned _ { Device.sync returned :done })
 }
 
 // A launch could go back to this header if the write were cut short, or the write only mends it.
@@ -282,6 +295,7 @@ fn Store.change(edit self, changes: [Change]) fails Problem {
   claim before Device.write(at, block) { keeps_mark(old @saved.stage, at, block) }
   claim before Device.write(_, _) { was_found_on_disk(old @saved) }
   claim before Device.write(at, block) { is_backed_up(old @saved, at, block) }
+  claim if succeeds and not changes.is_empty() { is_durable_in_both_copies(@saved) }
 
   // The tree that's saved is the one that these changes made from the last.
   claim if succeeds and not changes.is_empty() {

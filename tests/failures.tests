@@ -197,3 +197,19 @@ test "a store that can't learn the file's size writes nothing" {
   expect make(each(Call.all), edit store) fails :disk_failed
   expect Device.blocks == blocks
 }
+
+test "a call that succeeds leaves both headers durable, even with nothing to save after a failed mend" {
+  var store = store_at(each(0..4))
+  var damaged = copy Device.blocks[1]
+  damaged[20] ^= 0xff
+  expect Device.write(1, damaged) is :done and Device.sync() is :done
+  Device.kill_after(each(0..5), :whole)
+  expect store.sweep(0) fails :disk_failed
+  Device.restart()
+
+  if each(true, false) { _ = store.sweep(0) } else { make(each(Call.all), edit store) }
+  (header, records) = (Device.blocks[0], records_of(store))
+  Device.cut_power(each(0..4))
+  Device.damage(0, 20)
+  expect records_of(apiece.open(:newer)) == records and Device.blocks[0] == header
+}

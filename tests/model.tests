@@ -72,6 +72,7 @@ fn World.step(edit self, action: Action, fault: Fault) -> Bool {
 
   @dog.blames_space = @rng.chance(0.5)
   (failed_calls, refused_writes) = (@dog.failed_calls, @dog.refused_writes)
+  reads = @dog.disk.reads
   with Device = edit @dog {
     perform(edit @store, action, batch) catch problem {
       expect fault is not :no_fault
@@ -85,6 +86,9 @@ fn World.step(edit self, action: Action, fault: Fault) -> Bool {
   expect finished == (@dog.failed_calls == failed_calls)
   if is_refused { expect @dog.refused_writes > refused_writes }
   if fault is :full_disk { expect finished or is_refused }
+
+  // An empty batch doesn't touch the disk, so it can't settle what an earlier failure left.
+  if finished and @dog.disk.reads > reads { @check_either_header_is_enough() }
   @recover(fault)
   records = with Device = edit @dog { records_of(@store) }
   found = Map.of_pairs(records)
@@ -103,6 +107,19 @@ fn perform(edit store: Store, action: Action, batch: Batch) {
     :reverse => store.begin_reverse()
     :sweep(allowance) => _ = store.sweep(allowance)
   }
+}
+
+// A power cut, and then damage to one copy of the header, changes no record, flag or count.
+fn World.check_either_header_is_enough(edit self) {
+  var harmed = copy @dog.disk
+  harmed.cut_power(@rng.below(1 << 30))
+  harmed.damage(u32(@rng.below(2)), @rng.below(64))
+  expect launch(harmed) == launch(@dog.disk)
+}
+
+fn launch(take disk: SimulatedDisk) -> (apiece.Status, helpers.Records) {
+  disk.restart()
+  with Device = edit disk { (apiece.status(), records_of(apiece.open(:newer))) }
 }
 
 fn World.recover(edit self, fault: Fault) {
