@@ -1,10 +1,6 @@
 # Notes
 
 ## Open questions
-- **Must a file survive a power cut and a damaged header together?** Taken as no. A save leaves the
-  header's second copy unsynced. If the power fails then, and the first copy is damaged before the
-  next launch, the last edit may be undone without a report, or the whole file may be unreadable.
-  The alternative is a third sync in every edit and sweep.
 - **May two Stores have a file open at once?** Taken as no, and there is no lock. Once one has
   written, the other's edits are refused, but its reads may give old values or report damage in a
   good file. Calls that overlap aren't protected at all. The alternative is a lock in the Device, and
@@ -27,6 +23,8 @@
 5. My app never freezes for a conversion. Opening takes the same work for any size of file, and a
    sweep stays within its allowance.
 6. Damage is reported, and never handed to me as a record.
+7. Once an edit, a sweep, `begin_upgrade` or `begin_reverse` has succeeded, a power cut and then
+   damage to either one copy of the header changes no record, flag or count.
 
 ## Other rules
 - A record is a key and a value, both bytes, kept in key order.
@@ -34,6 +32,8 @@
 - An allowance counts the pages read. Reversing one page of 512-byte keys with a shared prefix can
   write about 60. An app that has a time budget makes small sweeps until it runs out.
 - A removal or a reversal needs free blocks, so it may fail with `:disk_full`, changing nothing.
+- A sweep, `begin_upgrade` or `begin_reverse` with nothing to save still syncs once. An empty batch
+  isn't an edit, and doesn't touch the disk.
 - A new file is in the old format, whichever release makes it.
 - An upgrade may begin again during or after a reversal. A finished upgrade can still be reversed.
 - An edit that leaves a page under a quarter full merges it with the next one in its branch, which

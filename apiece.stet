@@ -207,7 +207,7 @@ pub fn Store.begin_upgrade(edit self) fails Problem uses Device {
 
   if @release is :older { fail :needs_newer_release }
   @check_is_current()
-  if @saved.stage is :upgrading { return }
+  if @saved.stage is :upgrading { return @save_stage(:upgrading) }
   next = Header { ..@saved, stage: :upgrading }
 
   // Both copies are made durable, so that the mark survives damage to either.
@@ -222,9 +222,7 @@ pub fn Store.begin_reverse(edit self) fails Problem uses Device {
   claim @saved == Header { ..old @saved, stage: @saved.stage }
 
   @check_is_current()
-  if @saved.stage is :upgrading {
-    @save(Header { ..@saved, stage: :reversing(header.first_page) })
-  }
+  @save_stage(if @saved.stage is :upgrading { :reversing(header.first_page) } else { @saved.stage })
 }
 
 pub type Progress = more | done
@@ -249,14 +247,12 @@ pub fn Store.sweep(edit self, allowance: Size) -> Progress fails Problem uses De
   }
 
   @check_is_current()
-  if @unconverted_root() is some(root) {
-    if allowance == 0 { return :more }
+  if allowance > 0 and @unconverted_root() is some(root) {
     var draft = Draft(@saved)
     converted = convert.some_leaves(edit draft, root, allowance)
     @commit(draft, converted)
   } else {
-    stage = scrub.advance(@saved, allowance)
-    if stage != @saved.stage { @save(Header { ..@saved, stage }) }
+    @save_stage(scrub.advance(@saved, allowance))
   }
 
   if @saved.stage is :reversing(_) or @unconverted_root() is not none { :more } else { :done }
@@ -339,6 +335,14 @@ fn Store.commit(edit self, take draft: Draft, root: Node?) fails Problem {
 
   @cache = BranchCache()
   @save(Header { ..@saved, root: root?.child, height: root?.height else 0, free: draft.finish() })
+}
+
+// Even a stage that hasn't changed needs a sync, since a call that failed may have left a copy of
+// the header readable but not durable.
+fn Store.save_stage(edit self, stage: Stage) fails Problem {
+  proved require @release is :newer or stage is :old_only
+
+  if stage == @saved.stage { blocks.sync() } else { @save(Header { ..@saved, stage }) }
 }
 
 fn Store.save(edit self, take next: Header) fails Problem {

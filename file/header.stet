@@ -290,8 +290,7 @@ spec fn Header.was_seen_in(self, copy_at: u32) -> Bool {
     or any Device.write(at, block) returned :done { at == copy_at and @is_written_by(at, block) }
 }
 
-// Makes a header durable, after all that was written before it. The backup is left for the next
-// sync, which always comes before the primary is written again.
+// Makes a header durable in both copies, after all that was written before it.
 pub fn Header.save(self) fails Problem {
   // Each copy is written only when no other write is waiting for a sync.
   claim before Device.write(_, _) {
@@ -312,6 +311,7 @@ pub fn Header.save(self) fails Problem {
   blocks.write(primary, block)
   blocks.sync()
   blocks.write(backup, block)
+  blocks.sync()
 }
 
 // Makes both copies durably hold this header, and writes nothing if they do already. A header that
@@ -330,6 +330,5 @@ pub fn Header.settle(self) fails Problem {
     after Device.write(_, _) returned _ { Device.sync returned :done }
   }
 
-  if not @is_in_both() { @save() }
-  blocks.sync()
+  if @is_in_both() { blocks.sync() } else { @save() }
 }

@@ -2,7 +2,7 @@
 
 import apiece { Batch, Release, Store }
 import random
-import apiece/device { Device }
+import apiece/device { Block, Device }
 import apiece/simulated { Landing, SimulatedDisk }
 import ./helpers { records_of }
 import ./watchdog { Watchdog, audit }
@@ -72,7 +72,7 @@ fn World.step(edit self, action: Action, fault: Fault) -> Bool {
 
   @dog.blames_space = @rng.chance(0.5)
   (failed_calls, refused_writes) = (@dog.failed_calls, @dog.refused_writes)
-  reads = @dog.disk.reads
+  (reads, primary_before) = (@dog.disk.reads, @dog.disk.blocks[0])
   with Device = edit @dog {
     perform(edit @store, action, batch) catch problem {
       expect fault is not :no_fault
@@ -89,7 +89,7 @@ fn World.step(edit self, action: Action, fault: Fault) -> Bool {
 
   // An empty batch doesn't touch the disk, so it can't settle what an earlier failure left.
   if finished and @dog.disk.reads > reads { @check_either_header_is_enough() }
-  @recover(fault)
+  @recover(fault, primary_before)
   records = with Device = edit @dog { records_of(@store) }
   found = Map.of_pairs(records)
   expect found == after or (not finished and found == @model)
@@ -122,7 +122,7 @@ fn launch(take disk: SimulatedDisk) -> (apiece.Status, helpers.Records) {
   with Device = edit disk { (apiece.status(), records_of(apiece.open(:newer))) }
 }
 
-fn World.recover(edit self, fault: Fault) {
+fn World.recover(edit self, fault: Fault, primary_before: Block) {
   @dog.disk.capacity = u32.max_value()
   @dog.blames_space = false
   if fault is :power_cut(_) {
@@ -140,7 +140,13 @@ fn World.recover(edit self, fault: Fault) {
     @dog.disk.cut_power(@rng.below(1 << 30))
   }
 
-  if fault is :outage(_) | :hiccup(_) { @check_reads_match_a_launch() }
+  if fault is :outage(_) | :hiccup(_) {
+    @check_reads_match_a_launch()
+
+    // Here the Store must still be current. A sweep would sync what the next fault should meet.
+    if @dog.disk.blocks[0] == primary_before { return }
+  }
+
   with Device = edit @dog {
     match fault {
       :kill(_) | :power_cut(_) | :double(_) => @store = apiece.open(:newer)

@@ -60,7 +60,7 @@ test "each sweep converts its allowance of pages, and touches little else" {
 
     // Beside the leaves, there are the header's two copies, the root, and at most two branches.
     expect Device.reads - reads <= allowance + 5 and Device.writes - writes <= allowance + 5
-    expect Device.syncs - syncs == 2
+    expect Device.syncs - syncs == 3
     left = max(left - allowance, 0)
     expect apiece.status().old_pages == left and (progress is :done) == (left == 0)
   }
