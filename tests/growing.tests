@@ -1,0 +1,86 @@
+// Reversals of a file that grows faster than it's swept.
+
+import apiece { Batch, Store }
+import crc
+import apiece/device { Device }
+import apiece/simulated { SimulatedDisk }
+import ./helpers { finish_sweep, records_of }
+
+with Device = SimulatedDisk()
+
+fn upgrading_messages() -> Store {
+  var store = apiece.open(:newer), batch = Batch()
+  for n in 0..2000 { batch.put("msg/{n.zero_pad(8)}", "m".repeat(100)) }
+  store.apply(batch)
+  store.begin_upgrade()
+  store
+}
+
+// On a copy of the disk, adds a photo before each sweep, and expects the older release to get the
+// file back in time.
+fn reverse_with_photos(edit store: Store, max_sweeps: Int, relaunches: Bool = false) {
+  var disk = SimulatedDisk(), records = records_of(store)
+  for at, block in Device.blocks {
+    with Device = edit disk { expect Device.write(u32(at), block) is :done }
+  }
+
+  for n in 0..max_sweeps {
+    (key, photo) = ("photo/{n.zero_pad(4)}", List.filled(40_000, u8(n)))
+    records.push((copy key.bytes, photo))
+    progress = with Device = edit disk {
+      store.put(key, photo)
+      store.sweep(8)
+    }
+
+    if progress is :done { break }
+    expect n + 1 < max_sweeps
+    if relaunches {
+      disk.cut_power(n)
+      with Device = edit disk {
+        store = apiece.open(:newer)
+        store.begin_reverse()
+      }
+    }
+  }
+
+  expect disk.blocks.all(block => block[0] != 'N')
+  with Device = edit disk { expect records_of(apiece.open(:older)) == records }
+}
+
+test "a reversal ends in an app that keeps saving photos" {
+  var store = upgrading_messages()
+  finish_sweep(edit store)
+  expect apiece.status().new_pages == 59 and Device.blocks.size == 71
+  store.begin_reverse()
+  reverse_with_photos(edit store, 18, relaunches: each(false, true))
+}
+
+test "a growing file's reversal erases the pages that a killed sweep left at its end" {
+  var store = upgrading_messages()
+  Device.kill_after(30)
+  expect store.sweep(1000) fails :disk_failed
+  Device.restart()
+  store = apiece.open(:newer)
+  expect apiece.status().new_pages == 0 and Device.blocks.count(block => block[0] == 'N') == 30
+  store.begin_reverse()
+  reverse_with_photos(edit store, Device.blocks.size / 8 + 2)
+}
+
+test "a reversal that an earlier version of the package began ends too" {
+  var store = upgrading_messages()
+  finish_sweep(edit store)
+  store.begin_reverse()
+  for _ in 0..12 { expect store.sweep(8) is :more }
+
+  // That version left the header's last bytes blank. The checksum is of the file that it wrote.
+  var header = copy Device.blocks[0]
+  header[4056..].fill(0)
+  header.store_le32(8, crc.crc32c(0, header[12..]))
+  for at in [u32(0), 1] { expect Device.write(at, header) is :done }
+  var checksum: u32 = 0
+  for block in Device.blocks { checksum = crc.crc32(checksum, block) }
+  expect checksum == 0x0ff02f68
+
+  store = apiece.open(:newer)
+  reverse_with_photos(edit store, 18, relaunches: each(false, true))
+}
