@@ -265,3 +265,31 @@ test "a rollout survives a fault at each of its reads, writes and syncs" {
 
   panic("the action never finished")
 }
+
+type FewSteps = List<(Action, Fault)> where it.size <= 3
+type Allowance = u8 where 1 <= it <= 32
+
+test "a reversal ends in time, whatever is edited" (
+  past: FewSteps,
+  allowance: Allowance,
+  seed: Int,
+) {
+  set_time_limit(120s)
+  var world = World(seed), rng = random.new(seed)
+  _ = world.step(:upgrade, :no_fault)
+  for (action, fault) in past { _ = world.step(action, fault) }
+
+  // If the past began a reversal, this upgrade starts the count again.
+  _ = world.step(:upgrade, :no_fault)
+  var sweeps_left = (world.dog.status().new_pages + world.dog.disk.blocks.size) / allowance + 2
+  _ = world.step(:reverse, :no_fault)
+  while world.dog.status().needs_new_reader {
+    expect sweeps_left > 0
+    (count, steps) = (u8(rng.below(32)), u8(rng.below(30)))
+    fault = [Fault.no_fault, :kill(steps), :power_cut(steps), :hiccup(steps)][rng.below(4)]
+    _ = world.step(if count < 8 { :reverse } else { :edit_some(count, u8(rng.below(256))) }, fault)
+    if world.step(:sweep(allowance), fault) { sweeps_left -= 1 }
+  }
+
+  world.check_lookups(:older)
+}
