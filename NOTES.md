@@ -8,9 +8,6 @@
 - **May damaged records be thrown away?** Taken as no. So a record with a damaged page or value can't
   be replaced or removed, and a sweep that meets a damaged page fails there each time, which keeps
   the older release out for good. The alternative is a call that discards what can't be read.
-- **Must a reversal finish while the file grows faster than it's swept?** Taken as no. Its last part
-  has to catch up with the end of the file, so one `sweep(8)` for each new 40 KB never ends. The
-  alternative is a new field in the header, for the file's size when the reversal began.
 
 ## Rules that must always hold
 1. My file is marked as needing the new reader before any new-style page becomes durable.
@@ -25,6 +22,10 @@
 6. Damage is reported, and never handed to me as a record.
 7. Once an edit, a sweep, `begin_upgrade` or `begin_reverse` has succeeded, a power cut and then
    damage to either one copy of the header changes no record, flag or count.
+8. A reversal that I keep sweeping ends. If it begins with N new-style pages in B blocks, and my
+   allowance A is 1 or more, it's done within (N + B) / A + 2 successful sweeps, whatever I edit.
+   Only a new upgrade restarts that count.
+9. A file without the mark keeps the format that the older release already reads.
 
 ## Other rules
 - A record is a key and a value, both bytes, kept in key order.
@@ -36,6 +37,8 @@
   isn't an edit, and doesn't touch the disk.
 - A new file is in the old format, whichever release makes it.
 - An upgrade may begin again during or after a reversal. A finished upgrade can still be reversed.
+- A reversal that an earlier version of the package began has no saved size. Its B is the file's size
+  at the first sweep that finds no page left to convert.
 - An edit that leaves a page under a quarter full merges it with the next one in its branch, which
   converts that too.
 - The file never shrinks, but its free blocks are used again.

@@ -5,7 +5,7 @@ pub module
 import ./device { Block, Device }
 import ./file/blocks
 import ./file/draft { Draft }
-import ./file/header { Header, Stage }
+import ./file/header { Header, Stage, Unchecked }
 import ./file/problem
 import ./file/scrub
 import ./format/rows
@@ -105,11 +105,13 @@ pub unique type Store {
     }
   }
 
-  // The check for discarded pages starts at the first page, and only the check itself moves it on.
+  // The check for discarded pages covers the whole file as the upgrade left it. Only the check
+  // itself moves it on, and only another upgrade starts it again.
   claim every pub method {
     before Header.save(next) {
       next.stage == old @saved.stage
-        or next.stage is :upgrading | :reversing(2)
+        or next.stage is :upgrading
+        or (old @saved.stage is :upgrading and is_all_unchecked(next.stage))
         or was_scrubbed(old @saved, next.stage)
     }
   }
@@ -142,6 +144,13 @@ pub unique type Store {
 spec fn keeps_mark(stage: Stage, at: u32, block: Block) -> Bool {
   stage.allows(at, block)
     or (block[0] != 'N' and header.has_mark(block) == (stage is not :old_only))
+}
+
+spec fn is_all_unchecked(stage: Stage) -> Bool {
+  last Device.size returned :blocks(size)
+    and stage is :reversing(unchecked)
+    and unchecked.first == 2
+    and unchecked.end == size
 }
 
 spec fn was_scrubbed(saved: Header, stage: Stage) -> Bool {
@@ -222,7 +231,11 @@ pub fn Store.begin_reverse(edit self) fails Problem uses Device {
   claim @saved == Header { ..old @saved, stage: @saved.stage }
 
   @check_is_current()
-  @save_stage(if @saved.stage is :upgrading { :reversing(header.first_page) } else { @saved.stage })
+  if @saved.stage is not :upgrading { return @save_stage(@saved.stage) }
+
+  // This asks the device, since a killed change can leave pages past the blocks that we know of.
+  end = header.FileSize.of(blocks.count()) else fail :damaged(0)
+  @save_stage(:reversing(Unchecked { first: header.first_page, end }))
 }
 
 pub type Progress = more | done

@@ -10,6 +10,7 @@
 //   40  u32 first block that has never been used
 //   44  link to more free blocks
 //   52  u32 count of the free blocks that are listed here, and a u32 for each
+// 4056  u32 block that a reverse sweep stops before, or 0
 
 import crc
 import ../device { Block, Device, block_size }
@@ -31,8 +32,14 @@ const magic = "apiece.1"
 const needs_new_reader_flag: u32 = 1
 const reversing_flag: u32 = 2
 
-// While reversing, it holds the first block that may still have a discarded new-style page.
-pub type Stage = old_only | upgrading | reversing(u32)
+pub type Stage = old_only | upgrading | reversing(Unchecked)
+
+// The blocks `first..end` may still have a discarded new-style page. The end is the file's size
+// when the reversal began, which earlier versions of this package didn't save.
+pub data Unchecked { first: u32, end: FileSize? }
+
+// In blocks. A file that has a header isn't empty, so on the disk 0 stands for none.
+pub type FileSize = u32 where it > 0
 
 // The layout that leaves are written in.
 pub fn Stage.leaf_kind(self) -> Kind {
@@ -91,16 +98,18 @@ spec fn Header.is_sound(self) -> Bool {
 
 // The layout at the top of this file, in its three parts.
 spec fn Header.is_laid_out_in(self, block: Block) -> Bool {
-  holds_stage(block[12..20], @stage)
+  holds_stage(block[12..20], block[4056..4060], @stage)
     and holds_tree(block[20..40], @height, @root)
-    and holds_free(block[40..], @free)
+    and holds_free(block[40..4056], @free)
 }
 
-spec fn holds_stage(bytes: [u8], stage: Stage) -> Bool {
-  bytes.size == 8 and match stage {
-    :old_only => bytes.load_le32(0) == 0
-    :upgrading => bytes.load_le32(0) == 1
-    :reversing(unchecked) => bytes.load_le32(0) == 3 and bytes.load_le32(4) == unchecked
+spec fn holds_stage(bytes: [u8], end_bytes: [u8], stage: Stage) -> Bool {
+  bytes.size == 8 and end_bytes.size == 4 and match stage {
+    :old_only => bytes.load_le32(0) == 0 and end_bytes.load_le32(0) == 0
+    :upgrading => bytes.load_le32(0) == 1 and end_bytes.load_le32(0) == 0
+    :reversing(unchecked) => bytes.load_le32(0) == 3
+      and bytes.load_le32(4) == unchecked.first
+      and end_bytes.load_le32(0) == (unchecked.end else 0)
   }
 }
 
@@ -136,25 +145,27 @@ fn Header.encode(self) -> Block {
 
   var block: Block = [0; block_size]
   block[..8].copy_from(magic)
-  store_stage(edit block[12..20], @stage)
+  store_stage(edit block[12..20], edit block[4056..4060], @stage)
   store_tree(edit block[20..40], @height, @root)
-  store_free(edit block[40..], @free)
+  store_free(edit block[40..4056], @free)
   block.store_le32(8, checksum_of(block))
   block
 }
 
-fn store_stage(edit bytes: [u8], stage: Stage) {
-  require bytes.size == 8
-  claim holds_stage(bytes, stage)
+fn store_stage(edit bytes: [u8], edit end_bytes: [u8], stage: Stage) {
+  require bytes.size == 8, end_bytes.size == 4
+  claim holds_stage(bytes, end_bytes, stage)
 
-  (flags, unchecked) = match stage {
-    :old_only => (u32(0), u32(0))
-    :upgrading => (needs_new_reader_flag, u32(0))
-    :reversing(at) => (needs_new_reader_flag | reversing_flag, at)
+  (flags, first, end) = match stage {
+    :old_only => (u32(0), u32(0), u32(0))
+    :upgrading => (needs_new_reader_flag, u32(0), u32(0))
+    :reversing(unchecked) =>
+      (needs_new_reader_flag | reversing_flag, unchecked.first, unchecked.end else 0)
   }
 
   bytes.store_le32(0, flags)
-  bytes.store_le32(4, unchecked)
+  bytes.store_le32(4, first)
+  end_bytes.store_le32(0, end)
 }
 
 fn store_tree(edit bytes: [u8], height: u8, root: Child?) {
@@ -197,10 +208,11 @@ fn decode(block: Block, at: u32) -> Header fails Problem {
     if written.is_sound() and written.is_laid_out_in(block) { succeeds and result == written }
   }
 
+  unchecked = Unchecked { first: block.load_le32(16), end: FileSize.of(block.load_le32(4056)) }
   stage: Stage = match block.load_le32(12) {
     0 => :old_only
     flags if flags == needs_new_reader_flag => :upgrading
-    flags if flags == (needs_new_reader_flag | reversing_flag) => :reversing(block.load_le32(16))
+    flags if flags == (needs_new_reader_flag | reversing_flag) => :reversing(unchecked)
     else => fail :needs_newer_release
   }
 

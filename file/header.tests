@@ -1,7 +1,7 @@
 import ../simulated { SimulatedDisk }
 
 const sample = Header {
-  stage: :reversing(7),
+  stage: :reversing(Unchecked { first: 7, end: none }),
   root: Child { link: Link { at: 5, checksum: 99 }, old_pages: 3, new_pages: 4 },
   height: 1,
   free: FreeBlocks { end: 20, listed: [9, 8], more: Link { at: 6, checksum: 98 } },
@@ -30,6 +30,16 @@ test "a header's bytes are as documented" {
   words = sample.encode()[12..68].load_le32s(word => word)
   expect words == [3, 7, 1, 5, 99, 3, 4, 20, 6, 98, 2, 9, 8, 0]
   expect sample.encode().starts_with("apiece.1") and sample.encode().load_le32(8) == 0xc5194129
+}
+
+test "a reversal's end comes after the longest list of free blocks" {
+  header = Header {
+    stage: :reversing(Unchecked { first: 7, end: 71 }),
+    free: FreeBlocks { listed: List.filled(max_listed_free, u32(9)) },
+  }
+
+  expect header.encode()[4052..4064].load_le32s(word => word) == [9, 71, 0]
+  expect loaded(disk_of([header.encode()])) == header
 }
 
 test "a save that loses power leaves the header from before or after it" {

@@ -1,12 +1,12 @@
 // The last part of a reversal. Even when the tree has no new-style page, free blocks can: those
 // that were replaced, and those that a killed change wrote, which no count knows of. So this looks
-// at every block of the file, and erases them. No new-style page is written while reversing, so a
-// block that has been checked stays clean.
+// at every block that the file had when the reversal began, and erases them. No new-style page is
+// written while reversing, so a block that has been checked stays clean, as does one that's added.
 
 import ../device { Device, block_size }
 import ../format/page
 import ./blocks
-import ./header { Header, Stage, first_page }
+import ./header { Header, Stage, Unchecked, first_page }
 import ./problem { Problem }
 
 // Checks up to `allowance` more blocks, and returns the stage to save. It does nothing unless the
@@ -23,12 +23,12 @@ pub fn advance(saved: Header, allowance: Size) -> Stage fails Problem {
 
   claim if succeeds and saved.stage is not :reversing(_) { result == saved.stage }
 
-  // No block is skipped, and the mark goes only at the end of the file.
-  claim if succeeds and saved.stage is :reversing(first) {
+  // No block is skipped, and the mark goes only at the saved end or the end of the file.
+  claim if succeeds and saved.stage is :reversing(before) {
     match result {
-      :reversing(next) => every at in first..next { is_left_clean(at) }
+      :reversing(next) => every at in before.first..next.first { is_left_clean(at) }
       :old_only => last Device.size returned :blocks(size)
-        and every at in first..size { is_left_clean(at) }
+        and every at in before.first..min(before.end else size, size) { is_left_clean(at) }
       :upgrading => false
     }
   }
@@ -36,17 +36,30 @@ pub fn advance(saved: Header, allowance: Size) -> Stage fails Problem {
   // It keeps to its allowance, and uses all of it unless it reaches the end.
   claim clean.calls.size <= allowance
   claim Device.read.calls.size <= allowance, Device.write.calls.size <= allowance
-  claim if succeeds and saved.new_pages() == 0 and saved.stage is :reversing(first) {
-    if result is :reversing(next) { next == first + allowance }
+  claim if succeeds and saved.new_pages() == 0 and saved.stage is :reversing(before) {
+    if result is :reversing(next) { next.first == before.first + allowance }
   }
 
-  :reversing(start) = saved.stage else return saved.stage
+  // Once it has an end, the file's growth doesn't move it, and the check never goes on past it.
+  claim if succeeds and saved.new_pages() == 0 and saved.stage is :reversing(before) {
+    if result is :reversing(next) {
+      last Device.size returned :blocks(size)
+        and next.end is some(next_end)
+        and next.first < next_end
+        and next_end == min(before.end else size, size)
+    }
+  }
+
+  :reversing(unchecked) = saved.stage else return saved.stage
   if saved.new_pages() > 0 { return saved.stage }
-  if start < first_page { fail :damaged(start) }
+  if unchecked.first < first_page { fail :damaged(unchecked.first) }
+
+  // A reversal that has no end gets one now. A file that was cut short has less to check.
   file_size = blocks.count()
-  end = u32(min(start + allowance, file_size))
-  for at in start..end { clean(at) }
-  if end == file_size { :old_only } else { :reversing(end) }
+  end = min(unchecked.end else file_size, file_size)
+  reached = u32(min(unchecked.first + allowance, end))
+  for at in unchecked.first..reached { clean(at) }
+  if reached == end { :old_only } else { :reversing(Unchecked { first: reached, end }) }
 }
 
 spec fn is_found_new_style(wanted: u32) -> Bool {
