@@ -1,7 +1,8 @@
-import apiece { Batch, Problem }
+import apiece { Batch, Problem, Store }
 import apiece/device { Device }
 import apiece/simulated { SimulatedDisk }
-import ./helpers { finish_sweep, records_of, store_with }
+import ./helpers { Records, finish_sweep, records_of, store_with }
+import ./watchdog
 
 with Device = SimulatedDisk()
 
@@ -46,6 +47,41 @@ test "an edit or a sweep that meets damage reports it, and doesn't save a tree w
   // Inverting the byte again undoes the damage.
   Device.damage(at, 100)
   expect records_of(apiece.open(:newer)) == records
+}
+
+// Returns the blocks that hold the photo.
+fn save_tea_and_photo(edit store: Store) -> List<u32> {
+  store.put("tea", "green")
+  store.put("photo", "x".repeat(9000))
+  List.filled_by(Device.blocks.size, at => u32(at)).filter(at => Device.blocks[at][0] == 'C')
+}
+
+test "a damaged photo can be replaced or removed" {
+  var store = apiece.open(each(:older, :newer))
+  at = save_tea_and_photo(edit store)[each(0..3)]
+  Device.damage(at, 99)
+  expect store.get("photo") fails :damaged(at)
+  var expected: Records = [(copy "tea".bytes, copy "green".bytes)]
+  if each(true, false) {
+    store.put("photo", "new")
+    expected.insert(0, (copy "photo".bytes, copy "new".bytes))
+  } else {
+    store.remove("photo")
+  }
+
+  expect records_of(store) == expected
+}
+
+test "a photo's block that fails to be read isn't taken for damage" {
+  var store = apiece.open(:newer)
+  _ = save_tea_and_photo(edit store)
+
+  // The header's two copies and the leaf are read first.
+  Device.fail_once_after(each(3..6))
+  expect store.remove("photo") fails :disk_failed
+  expect store.get("photo") == "x".repeat(9000).bytes
+  store.remove("photo")
+  watchdog.audit(Device.blocks, apiece.status())
 }
 
 test "a page that's intact but out of date is damage" {
