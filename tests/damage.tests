@@ -1,7 +1,7 @@
 import apiece { Batch, Problem, Store }
 import apiece/device { Device }
 import apiece/simulated { SimulatedDisk }
-import ./helpers { Records, finish_sweep, records_of, store_with }
+import ./helpers { Records, finish_sweep, records_of, store_at, store_with }
 import ./watchdog
 
 with Device = SimulatedDisk()
@@ -70,6 +70,76 @@ test "a damaged photo can be replaced or removed" {
   }
 
   expect records_of(store) == expected
+}
+
+// The photo has five blocks. A stray link or a stray copy leads into another part of the file.
+type Piece = Int where 0 <= it < 5
+type Harm = flipped(u16) | stray_link(u8) | stray_copy(u8) | zeroed | looks_new_style
+type Harms = List<(Piece, Harm)> where 1 <= it.size <= 3
+type Drop = put | remove | put_in_batch | remove_in_batch
+
+fn inflict(harm: Harm, at: u32) {
+  var block = copy Device.blocks[at]
+  match harm {
+    :flipped(offset) => block[offset % 4096] ^= 0xff
+    :stray_link(to) => block.store_le32(4, u32(to % Device.blocks.size))
+    :stray_copy(source) => block = copy Device.blocks[source % Device.blocks.size]
+    :zeroed => block.fill(0)
+    :looks_new_style => block[0] = 'N'
+  }
+
+  expect Device.write(at, block) is :done
+}
+
+fn drop_photo(how: Drop, edit store: Store, edit model: Map<List<u8>, List<u8>>) {
+  fresh = List.filled(9000, u8('f'))
+  var batch = Batch()
+  batch.put("quilt", fresh)
+  match how {
+    :put => store.put("photo", fresh)
+    :remove => store.remove("photo")
+    :put_in_batch => batch.put("photo", fresh)
+    :remove_in_batch => batch.remove("photo")
+  }
+
+  if how is :put | :put_in_batch { model["photo".bytes] = fresh }
+  if how is :put_in_batch | :remove_in_batch {
+    store.apply(batch)
+    model["quilt".bytes] = fresh
+  }
+}
+
+test "dropping a damaged value harms no other, then or later" (harms: Harms, how: Drop) {
+  phase = each(0..4)
+  var store = store_at(phase)
+  if phase == 0 { store = apiece.open(each(:older, :newer)) }
+  store.put("painting", "x".repeat(9000))
+  var model = Map.of_pairs(records_of(store))
+
+  // Each of the photo's blocks is filled with its place in the chain.
+  store.put("photo", List.filled_by(5 * 4084, i => u8(i / 4084)))
+  pieces = List.filled_by(5, piece => {
+    found = Device.blocks.find_where(block => block[0] == 'C' and block[12] == piece)
+    u32(found else panic("the photo was saved"))
+  })
+
+  before = copy Device.blocks
+  for (piece, harm) in harms { inflict(harm, pieces[piece]) }
+  last_traced = pieces.find_where(at => Device.blocks[at] != before[at]) else 4
+  drop_photo(how, edit store, edit model)
+
+  // These use every block that was freed. Only those past the first damage stay unused.
+  for n in 0..4 {
+    expect Map.of_pairs(records_of(store)) == model
+    watchdog.audit(Device.blocks, apiece.status(), lost: pieces[last_traced + 1..])
+    value = List.filled(20_000, u8(n))
+    store.put("later/{n}", value)
+    model["later/{n}".bytes] = value
+  }
+
+  store.begin_reverse()
+  finish_sweep(edit store)
+  expect Map.of_pairs(records_of(apiece.open(:older))) == model
 }
 
 test "a photo's block that fails to be read isn't taken for damage" {

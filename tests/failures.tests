@@ -3,7 +3,7 @@
 import apiece { Batch, Store }
 import apiece/device { Device }
 import apiece/simulated { SimulatedDisk }
-import ./helpers { finish_sweep, key_of, records_of, store_with }
+import ./helpers { finish_sweep, key_of, records_of, store_at, store_with }
 import ./watchdog { Watchdog }
 
 with Device = SimulatedDisk()
@@ -167,19 +167,6 @@ fn make(call: Call, edit store: Store) {
     :begin_reverse => store.begin_reverse()
     :sweep => _ = store.sweep(100)
   }
-}
-
-// A store that's in the old format, upgrading, reversing, or checking for discarded pages.
-fn store_at(phase: Int) -> Store {
-  var store = store_with(40)
-  if phase >= 1 {
-    store.begin_upgrade()
-    _ = store.sweep(1)
-  }
-
-  if phase >= 2 { store.begin_reverse() }
-  if phase >= 3 { _ = store.sweep(100) }
-  store
 }
 
 test "a store that's out of date writes nothing, whatever it's asked to do" {

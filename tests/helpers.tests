@@ -29,3 +29,16 @@ pub fn finish_sweep(edit store: Store, allowance: Size = 8) {
 
   panic("the sweep doesn't end")
 }
+
+// A store that's in the old format, upgrading, reversing, or checking for discarded pages.
+pub fn store_at(phase: Int) -> Store {
+  var store = store_with(40)
+  if phase >= 1 {
+    store.begin_upgrade()
+    _ = store.sweep(1)
+  }
+
+  if phase >= 2 { store.begin_reverse() }
+  if phase >= 3 { _ = store.sweep(100) }
+  store
+}

@@ -94,8 +94,8 @@ pub fn Watchdog.status(self) -> apiece.Status {
   with Device = edit scratch { apiece.status() }
 }
 
-// Checks that the counts are true, and that each block has exactly one owner.
-pub fn audit(blocks: [Block], status: apiece.Status) {
+// Checks that the counts are true, and that each block has exactly one owner, or else is in `lost`.
+pub fn audit(blocks: [Block], status: apiece.Status, lost: [u32] = []) {
   header = blocks[0]
   var owned: List<u32> = [0, 1]
   if header.load_le32(24) != 0 { walk_tree(blocks, header.load_le32(24), edit owned) }
@@ -106,7 +106,7 @@ pub fn audit(blocks: [Block], status: apiece.Status) {
   chained = walk_chain(blocks, header.load_le32(44), edit owned)
   listed = header[56..56 + 4 * header.load_le32(52)]
   owned.extend(concat([chained, listed]).load_le32s(at => at))
-  expect owned.sorted() == List.filled_by(header.load_le32(40), at => u32(at))
+  expect (owned + lost).sorted() == List.filled_by(header.load_le32(40), at => u32(at))
 }
 
 fn walk_tree(blocks: [Block], at: u32, edit owned: List<u32>) {
