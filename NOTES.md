@@ -5,9 +5,6 @@
   written, the other's edits are refused, but its reads may give old values or report damage in a
   good file. Calls that overlap aren't protected at all. The alternative is a lock in the Device, and
   a read of the header in every lookup.
-- **May damaged records be thrown away?** Taken as no. So a record with a damaged page or value can't
-  be replaced or removed, and a sweep that meets a damaged page fails there each time, which keeps
-  the older release out for good. The alternative is a call that discards what can't be read.
 
 ## Rules that must always hold
 1. My file is marked as needing the new reader before any new-style page becomes durable.
@@ -26,6 +23,7 @@
    allowance A is 1 or more, it's done within (N + B) / A + 2 successful sweeps, whatever I edit.
    Only a new upgrade restarts that count.
 9. A file without the mark keeps the format that the older release already reads.
+10. Dropping a damaged value changes no other record, then or later.
 
 ## Other rules
 - A record is a key and a value, both bytes, kept in key order.
@@ -42,6 +40,8 @@
 - An edit that leaves a page under a quarter full merges it with the next one in its branch, which
   converts that too.
 - The file never shrinks, but its free blocks are used again.
+- A damaged page fails each edit or sweep that meets it. So a damaged new-style page keeps the older
+  release out for good.
 - A reversal knows a discarded new-style page by its first byte. So it also erases a block in use
   that damage has given that byte. Reading it reports damage, before and after.
 - If one copy of the header is damaged, opening mends it from the other, and so does any call that

@@ -30,7 +30,7 @@ test "a damaged byte is reported or harmless, and never changes a record" {
   expect reports == 1 + apiece.status().old_pages + apiece.status().new_pages + 2
 }
 
-test "an edit or a sweep that meets damage reports it, and doesn't save a tree without those records" {
+test "an edit or a sweep reports a damaged page, and doesn't save a tree without its records" {
   var store = store_with(60), batch = Batch()
   store.put("photo", "x".repeat(5000))
   store.begin_upgrade()
@@ -41,8 +41,12 @@ test "an edit or a sweep that meets damage reports it, and doesn't save a tree w
   expect Device.blocks[2..].map(block => block[0]) == "OOOOBCCOB".bytes
   at = each(u32(2), 3, 4, 7, 8, 9, 10)
   Device.damage(at, 100)
-  expect store.apply(batch) fails :damaged(at)
-  if Device.blocks[at][0] != 'C' { expect store.sweep(100) fails :damaged(at) }
+  if Device.blocks[at][0] == 'C' {
+    store.apply(batch)
+  } else {
+    expect store.apply(batch) fails :damaged(at)
+    expect store.sweep(100) fails :damaged(at)
+  }
 
   // Inverting the byte again undoes the damage.
   Device.damage(at, 100)

@@ -1,6 +1,7 @@
 // How a leaf holds a value. A cell is either a 0 and the value, or a 1 and a link to a
 // chain that has it. Converting a page moves only the link, so a large value costs a sweep nothing.
 
+import ../device { Device }
 import ../file/blocks { Link, link_size }
 import ../file/chain
 import ../file/draft { Draft }
@@ -38,12 +39,18 @@ pub fn load(cell: [u8], leaf: u32, edit value: List<u8>) fails Problem {
   while next is some(link) { next = chain.read_block(link, edit value) }
 }
 
-// Frees the blocks of a value that's replaced or removed.
+// Frees the blocks of a value that's replaced or removed. A damaged block is freed too, but its
+// link could lead into another record, so the blocks after it stay unused.
 pub fn release(edit draft: Draft, cell: [u8], leaf: u32) fails Problem {
+  // A read that fails isn't taken for damage.
+  claim if succeeds {
+    every Device.read(_, _) returned answer { answer is :done | :past_the_end }
+  }
+
   var next = chain_of(cell, leaf), payload = List<u8>()
   while next is some(link) {
     draft.release(link)
-    next = chain.read_block(link, edit payload)
+    next = chain.read_block(link, edit payload) catch :damaged(_) { none }
     payload.clear()
   }
 }
