@@ -200,3 +200,15 @@ test "a call that succeeds leaves both headers durable, even with nothing to sav
   Device.damage(0, 20)
   expect records_of(apiece.open(:newer)) == records and Device.blocks[0] == header
 }
+
+test "a store that's out of date doesn't call a good file damaged" {
+  var first = apiece.open(:newer)
+  first.put("tea", "green")
+  var second = apiece.open(:newer)
+  second.put("tea", "black")
+  second.put("tea", "white")
+  expect first.get("tea") fails :must_reopen
+  expect records_of(first) fails :must_reopen
+  first = apiece.open(:newer)
+  expect first.get("tea") == "white".bytes
+}
