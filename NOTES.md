@@ -1,10 +1,7 @@
 # Notes
 
 ## Open questions
-- **May two Stores have a file open at once?** Taken as no, and there is no lock. Once one has
-  written, the other's edits are refused, but its reads may give old values or report damage in a
-  good file. Calls that overlap aren't protected at all. The alternative is a lock in the Device, and
-  a read of the header in every lookup.
+None.
 
 ## Rules that must always hold
 1. My file is marked as needing the new reader before any new-style page becomes durable.
@@ -46,4 +43,5 @@
   that damage has given that byte. Reading it reports damage, before and after.
 - If one copy of the header is damaged, opening mends it from the other, and so does any call that
   may write.
+- There is no lock, so calls of two Stores that overlap in time aren't protected.
 - A file that's neither empty nor a store is refused, and left as it is.

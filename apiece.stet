@@ -278,7 +278,7 @@ fn Store.unconverted_root(self) -> Node? {
 
 pub fn Store.get(edit self, key: [u8]) -> List<u8>? fails Problem uses Device {
   @check_can_read()
-  lookup.get(edit @cache, try node.root_of(@saved), key)
+  lookup.get(edit @cache, try node.root_of(@saved), key) catch cause { fail @explain(cause) }
 }
 
 // Calls `visit` with each key from `start` on, in order, and its value, for as long as it returns
@@ -286,7 +286,8 @@ pub fn Store.get(edit self, key: [u8]) -> List<u8>? fails Problem uses Device {
 pub fn Store.scan<E>(self, start: [u8], visit: fn([u8], [u8]) -> Bool fails E) fails Problem | E
     uses Device {
   @check_can_read()
-  if node.root_of(@saved) is some(root) { _ = lookup.scan(root, start, visit) }
+  root = node.root_of(@saved) else return
+  _ = lookup.scan(root, start, visit) catch Problem(cause) { fail @explain(cause) }
 }
 
 pub fn Store.put(edit self, key: [u8], value: [u8]) fails Problem uses Device {
@@ -337,9 +338,24 @@ fn Store.check_is_current(self) fails Problem {
   @saved.settle()
 }
 
-// A read only looks at the header after a failed save, so that most lookups read just one block.
+// A read only begins with the header after a failed save, so that most lookups read just one block.
 fn Store.check_can_read(self) fails Problem {
   if @last_save_failed and header.load() != @saved { fail :must_reopen }
+}
+
+// What a read that failed should report. Once another Store has saved, our blocks may have been
+// used again, which looks just like damage.
+fn Store.explain(self, cause: Problem) -> Problem {
+  if cause is not :damaged(_) { return cause }
+  found = header.load() catch failure {
+    return match failure {
+      :disk_failed => :disk_failed
+      :needs_newer_release => :must_reopen  // A later release has saved.
+      else => cause                         // The header is damaged too.
+    }
+  }
+
+  if found == @saved { cause } else { :must_reopen }
 }
 
 fn Store.commit(edit self, take draft: Draft, root: Node?) fails Problem {
