@@ -66,21 +66,37 @@ test "a growing file's reversal erases the pages that a killed sweep left at its
   reverse_with_photos(edit store, Device.blocks.size / 8 + 2)
 }
 
+// Earlier versions of the package left the header's last bytes blank.
+fn erase_saved_end() {
+  var header = copy Device.blocks[0]
+  header[4056..].fill(0)
+  header.store_le32(8, crc.crc32c(0, header[12..]))
+  for at in [u32(0), 1] { expect Device.write(at, header) is :done }
+}
+
 test "a reversal that an earlier version of the package began ends too" {
   var store = upgrading_messages()
   finish_sweep(edit store)
   store.begin_reverse()
   for _ in 0..12 { expect store.sweep(8) is :more }
+  erase_saved_end()
 
-  // That version left the header's last bytes blank. The checksum is of the file that it wrote.
-  var header = copy Device.blocks[0]
-  header[4056..].fill(0)
-  header.store_le32(8, crc.crc32c(0, header[12..]))
-  for at in [u32(0), 1] { expect Device.write(at, header) is :done }
+  // This is the checksum of the file that the earlier version really wrote.
   var checksum: u32 = 0
   for block in Device.blocks { checksum = crc.crc32(checksum, block) }
   expect checksum == 0x0ff02f68
 
   store = apiece.open(:newer)
   reverse_with_photos(edit store, 18, relaunches: each(false, true))
+}
+
+test "an earlier version's reversal ends even if it still has pages to convert" {
+  var store = upgrading_messages()
+  finish_sweep(edit store)
+  store.begin_reverse()
+  erase_saved_end()
+  store = apiece.open(:newer)
+
+  // Eight sweeps convert the pages. By the ninth, each photo has added at most 10 blocks to the 71.
+  reverse_with_photos(edit store, (59 + 71 + 9 * 10) / 8 + 2, relaunches: each(false, true))
 }
