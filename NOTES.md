@@ -12,15 +12,22 @@ None.
    includes a power cut, which may lose or tear any write that wasn't synced, in any order.
 4. A release opens my file exactly when it can read it, and doesn't touch a file that it can't.
 5. My app never freezes for a conversion. Opening takes the same work for any size of file, and a
-   sweep stays within its allowance.
+   sweep or a check stays within its allowance.
 6. Damage is reported, and never handed to me as a record.
-7. Once an edit, a sweep, `begin_upgrade` or `begin_reverse` has succeeded, a power cut and then
-   damage to either one copy of the header changes no record, flag or count.
+7. Once an edit, a discard, a sweep, `begin_upgrade` or `begin_reverse` has succeeded, a power cut
+   and then damage to either one copy of the header changes no record, flag or count.
 8. A reversal that I keep sweeping ends. If it begins with N new-style pages in B blocks, and my
    allowance A is 1 or more, it's done within (N + B) / A + 2 successful sweeps, whatever I edit.
    Only a new upgrade restarts that count.
 9. A file without the mark keeps the format that the older release already reads.
 10. Dropping a damaged value changes no other record, then or later.
+11. Checking and discarding never cost me a record that a fresh launch could read, or bring back an
+    old one, even if I'm killed.
+12. A discard drops only records whose keys its finding told me of. Nothing is discarded unless I ask.
+13. Once I've discarded the damage, a reversal ends with no new-style page in any block, and the older
+    release opens my file.
+14. A pass finds all damage to records that was there from its start to its end, and gives no false
+    finding, whatever I edit, sweep or discard meanwhile.
 
 ## Other rules
 - A record is a key and a value, both bytes, kept in key order.
@@ -28,8 +35,8 @@ None.
 - An allowance counts the pages read. Reversing one page of 512-byte keys with a shared prefix can
   write about 60. An app that has a time budget makes small sweeps until it runs out.
 - A removal or a reversal needs free blocks, so it may fail with `:disk_full`, changing nothing.
-- A sweep, `begin_upgrade` or `begin_reverse` with nothing to save still syncs once. An empty batch
-  isn't an edit, and doesn't touch the disk.
+- A discard, a sweep, `begin_upgrade` or `begin_reverse` with nothing to save still syncs once. An
+  empty batch isn't an edit, and doesn't touch the disk.
 - A new file is in the old format, whichever release makes it.
 - An upgrade may begin again during or after a reversal. A finished upgrade can still be reversed.
 - A reversal that an earlier version of the package began has no saved size. Its B is the file's size
@@ -38,7 +45,22 @@ None.
   converts that too.
 - The file never shrinks, but its free blocks are used again.
 - A damaged page fails each edit or sweep that meets it. So a damaged new-style page keeps the older
-  release out for good.
+  release out until it's discarded.
+- A damaged page's range grows when the keys next to it are removed or discarded. An earlier finding
+  of that page still discards it, since it holds the same records, and a pass may give it again.
+- An old finding also discards new damage that a pass would report in the same words: the same range,
+  the same key, or the free list.
+- If a page that leads to a finding has since been damaged, its discard gives up nothing, and doesn't
+  fail. The next pass gives that page's range.
+- A discard merges no pages. Like a removal, it may fail with `:disk_full`. If the list of free blocks
+  is damaged, another finding's discard grows the file, and leaves that damage for its own finding.
+- Discarding the list of free blocks keeps the part before the damage.
+- A pass skips the rest of a value that's replaced while it's there. So it does with the list of free
+  blocks, if an edit adds a block to that list or takes one off. The next pass looks at them.
+- A pass also checks the records that are put ahead of it, so it ends only if it outpaces them.
+- `check(0)` gives no finding. Any check by a Store that's out of date fails with `:must_reopen`, even
+  if there's nothing to find.
+- Damage to a copy of the header isn't a finding. If both are damaged, a check fails as `open` would.
 - A reversal knows a discarded new-style page by its first byte. So it also erases a block in use
   that damage has given that byte. Reading it reports damage, before and after.
 - If one copy of the header is damaged, opening mends it from the other, and so does any call that
