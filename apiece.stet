@@ -2,6 +2,8 @@
 
 pub module
 
+import ./damage/finding
+import ./damage/pass { Place }
 import ./device { Block, Device }
 import ./file/blocks
 import ./file/draft { Draft }
@@ -18,6 +20,11 @@ import ./tree/update { Change }
 claim never uses Device.write except [Header.save, Draft.write_at, scrub.advance]
 
 pub type Problem = problem.Problem
+
+// Some damage that `check` found. Its `loss` says what that has cost.
+pub type Finding = finding.Finding
+pub type Loss = finding.Loss
+pub type KeyRange = finding.KeyRange
 
 pub const max_key_size = rows.max_key_size
 
@@ -71,6 +78,9 @@ pub unique type Store {
 
   // If so, the disk may have a later header than `saved`.
   last_save_failed: Bool = false,
+
+  // Where the next `check` begins.
+  place: Place = pass.beginning,
 }
   claim @release is :newer or not @saved.is_marked()
 
@@ -126,7 +136,7 @@ pub unique type Store {
 
   // After a call succeeds, either copy of the header is enough. An empty batch never reaches the
   // disk, so `change` claims this for the other batches.
-  claim every pub method except [get, apply] {
+  claim every pub method except [get, check, apply] {
     if succeeds { is_durable_in_both_copies(@saved) }
   }
 
@@ -320,6 +330,22 @@ fn Store.change(edit self, changes: [Change]) fails Problem {
   var draft = Draft(@saved)
   root = update.apply(edit draft, node.root_of(@saved), changes)
   @commit(draft, root)
+}
+
+pub data Report { findings: List<Finding>, progress: Progress }
+
+// Looks through a little more of the file for damage, and writes nothing. It reads at most
+// `allowance` blocks, apart from the header and the pages that lead to where it is. The call after
+// `:done` begins a new pass.
+pub fn Store.check(edit self, allowance: Size) -> Report fails Problem uses Device {
+  // A header that has an unknown flag was saved by a later release.
+  found = header.load() catch :needs_newer_release { fail :must_reopen }
+  if found != @saved { fail :must_reopen }
+
+  walk = pass.advance(@saved, @place, allowance)
+  progress: Progress = if walk.place is :finished { :done } else { :more }
+  @place = if progress is :done { pass.beginning } else { walk.place }
+  Report { findings: walk.findings, progress }
 }
 
 // The disk has another header if a save failed partway but took effect, or if a second Store has

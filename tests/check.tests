@@ -1,0 +1,116 @@
+import apiece { Finding, Loss, Store }
+import crc
+import apiece/device { Device }
+import apiece/simulated { SimulatedDisk }
+import ./messages {
+  damage, full_pass, losses, lost_messages, message, page_of, path_to, save_messages,
+}
+
+with Device = SimulatedDisk()
+
+// Makes a pass that has to keep to its limits, in a tree that has this many levels.
+fn measured_pass(edit store: Store, allowance: Size, levels: Int) -> List<Loss> {
+  var findings = List<Finding>()
+  (writes, syncs) = (Device.writes, Device.syncs)
+  for _ in 0..Device.blocks.size / allowance + 2 {
+    reads = Device.reads
+    report = store.check(allowance)
+    expect Device.reads - reads <= 1 + levels + allowance
+    expect Device.writes == writes and Device.syncs == syncs
+    findings.extend(report.findings)
+    if report.progress is :done { return losses(findings) }
+  }
+
+  panic("the pass took too many calls")
+}
+
+test "an empty store's pass is done at once" {
+  var store = apiece.open(each(:older, :newer))
+  report = store.check(each(0, 1))
+  expect report.findings.is_empty() and report.progress is :done
+}
+
+test "a damaged page is found as a range, and a scan goes on from its end" {
+  var store = save_messages(:older), count = 0
+  damage(page_of(1000))
+  expect losses(full_pass(edit store)) == [lost_messages(986, 1020)]
+  store.scan(message(1020), (_, _) => {
+    count += 1
+    true
+  })
+
+  expect count == 980
+}
+
+test "each pass gives each range once and in order, whatever its allowance" {
+  var store = save_messages()
+  expected = messages.damage_three_pages()
+  report = store.check(0)
+  expect report.findings.is_empty() and report.progress is :more
+  for allowance in [1, 2, 8, 1000, 1 << 56] {
+    expect measured_pass(edit store, allowance, 2) == expected
+  }
+}
+
+test "a damaged branch is found, even if this store has read it before" {
+  var store = messages.upgraded_messages(10_000)
+  expect store.get(message(5000)) == messages.body(5000)
+  [top, middle, _] = path_to(message(5000)) else panic("three pages lead to it")
+  (at, loss) = each((middle, lost_messages(3572, 6800)), (top, lost_messages(none, none)))
+  damage(at)
+  for allowance in [8, 1] { expect measured_pass(edit store, allowance, 3) == [loss] }
+}
+
+test "damage to an unused block or to one copy of the header isn't a finding" {
+  var store = save_messages()
+  replaced = page_of(1000)
+  store.put(message(1000), "edited")
+  damage(each(0, 1, replaced))
+  expect measured_pass(edit store, 8, 2).is_empty()
+}
+
+test "a check doesn't pass a file that has lost both copies of its header" {
+  var store = save_messages()
+  for at in [u32(0), 1] { damage(at) }
+  expect store.check(8) fails :damaged(0)
+}
+
+test "a read that fails isn't a finding, and the pass goes on with nothing missed" {
+  var store = save_messages()
+  expected = messages.damage_three_pages()
+  reads_before = Device.reads
+  _ = full_pass(edit store)
+  for good_reads in 0..Device.reads - reads_before {
+    var findings = List<Finding>(), failures = 0
+    Device.fail_once_after(good_reads)
+    loop {
+      report = store.check(8) catch :disk_failed {
+        failures += 1
+        continue
+      }
+
+      findings.extend(report.findings)
+      if report.progress is :done { break }
+    }
+
+    expect failures == 1 and losses(findings) == expected
+  }
+}
+
+test "a check by a store that's out of date fails with :must_reopen" {
+  var first = apiece.open(:newer)
+  first.put("tea", "green")
+  var second = apiece.open(:newer)
+  for value in ["black", "white"] {
+    second.put("tea", value)
+    expect first.check(8) fails :must_reopen
+  }
+}
+
+test "a check fails with :must_reopen once a later release has set a flag of its own" {
+  var store = apiece.open(:newer), header = copy Device.blocks[0]
+  header[13] = 1
+  header.store_le32(8, crc.crc32c(0, header[12..]))
+  expect Device.write(0, header) is :done
+  expect store.check(8) fails :must_reopen
+}

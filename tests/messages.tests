@@ -1,0 +1,76 @@
+// A file of numbered messages, and ways to damage it and to check it.
+
+import apiece { Batch, Finding, KeyRange, Loss, Release, Store }
+import apiece/device { Device }
+import apiece/simulated { SimulatedDisk }
+import ./helpers { finish_sweep }
+
+pub fn message(n: Int) -> List<u8> { "msg/{n.zero_pad(8)}".into_bytes() }
+
+pub fn body(n: Int) -> List<u8> { "{n}".pad_end(100).into_bytes() }
+
+pub fn save_messages(release: Release = :newer, count: Int = 2000) -> Store {
+  var store = apiece.open(release), batch = Batch()
+  for n in 0..count { batch.put(message(n), body(n)) }
+  store.apply(batch)
+  store
+}
+
+pub fn upgraded_messages(count: Int = 2000) -> Store {
+  var store = save_messages(:newer, count)
+  store.begin_upgrade()
+  finish_sweep(edit store)
+  store
+}
+
+pub fn lost_messages(start: Int?, end: Int?) -> Loss {
+  :range(KeyRange { start: start.map(n => message(n)), end: end.map(n => message(n)) })
+}
+
+type ReadLog { places: List<u32> = [] }
+
+ReadLog is Device {
+  forward size, write, sync
+
+  fn read(edit self, at: u32, edit into: device.Block) -> Device.read {
+    @places.push(at)
+    Device.read(at, edit into)
+  }
+}
+
+// The blocks that a lookup reads after a launch: its pages from the top down, and then its value's.
+pub fn path_to(key: [u8]) -> List<u32> {
+  var store = apiece.open(:newer), log = ReadLog {}
+  with Device = edit log { _ = store.get(key) }
+  log.places
+}
+
+pub fn page_of(n: Int) -> u32 {
+  path_to(message(n)).last() else panic("the store has a page")
+}
+
+pub fn damage(at: u32) {
+  var block: device.Block = [0; 4096]
+  expect Device.read(at, edit block) is :done
+  block[99] ^= 0xff
+  expect Device.write(at, block) is :done and Device.sync() is :done
+}
+
+// Damages the first two pages and the last, and returns what that loses.
+pub fn damage_three_pages() -> List<Loss> {
+  for n in [0, 34, 1999] { damage(page_of(n)) }
+  [lost_messages(none, 34), lost_messages(34, 68), lost_messages(1969, none)]
+}
+
+pub fn full_pass(edit store: Store, allowance: Size = 8) -> List<Finding> {
+  var findings = List<Finding>()
+  for _ in 0..10_000 {
+    report = store.check(allowance)
+    findings.extend(report.findings)
+    if report.progress is :done { return findings }
+  }
+
+  panic("the pass doesn't end")
+}
+
+pub fn losses(findings: [Finding]) -> List<Loss> { findings.map(found => found.loss) }
