@@ -15,7 +15,8 @@ pub fn range_of_child(keys: KeyRange, children: Rows, row: Int) -> KeyRange {
   }
 }
 
-pub type Loss = range(KeyRange)
+// The keys under a damaged page, the key of a damaged large value, or no record at all.
+pub type Loss = range(KeyRange) | value(List<u8>) | free_list
 
 pub type Finding {
   pub readonly loss: Loss,
@@ -25,3 +26,5 @@ pub type Finding {
 }
 
 pub fn of_page(take keys: KeyRange, page: Link) -> Finding { Finding { loss: :range(keys), page } }
+pub fn of_value(key: [u8]) -> Finding { Finding { loss: :value(key) } }
+pub fn of_free_list() -> Finding { Finding { loss: :free_list } }

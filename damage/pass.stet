@@ -1,13 +1,28 @@
 // Looks for damage, a few blocks at a time. An edit may use any block again, so a pass remembers
 // its place as a key, and each call finds its way there from the saved header, with no cache.
 
+import ../file/blocks { Link }
+import ../file/chain
+import ../file/draft
 import ../file/header { Header }
 import ../file/problem { Problem }
+import ../tree/cell
 import ../tree/node { Node }
 import ./finding { Finding, KeyRange }
 
-// The least key that a pass has yet to check.
-pub type Place = at_key(List<u8>) | finished
+// What a pass has yet to check starts here.
+pub type Place =
+  | at_key(List<u8>)
+  | in_value(List<u8>, Trail)
+  | at_free_list
+  | in_free_list(Trail)
+  | finished
+
+// A place in a chain. A link's checksum covers the links after it, so `next` is still in the chain
+// for as long as that starts at `first`. Once it doesn't, `next` may be anything, and the pass
+// skips the chain. If it started again, an app that keeps replacing a value would hold it there for
+// ever.
+pub type Trail { first: Link, next: Link }
 
 pub const beginning = Place.at_key([])
 
@@ -17,14 +32,15 @@ pub type Walk { pub place: Place, pub findings: List<Finding> = [], remaining: S
 // Reads the pages that lead to `place`, and then up to `allowance` more blocks.
 pub fn advance(saved: Header, place: Place, allowance: Size) -> Walk fails Problem {
   var walk = Walk { place, remaining: allowance }
-  if place is :at_key(start) {
+  if place is :at_key(start) | :in_value(start, _) {
     if node.root_of(saved) is some(root) {
       _ = walk.check_page(root, KeyRange {}, start, leads_to_start: true)
     } else {
-      walk.pass_range(KeyRange {})
+      walk.place = :at_free_list
     }
   }
 
+  if walk.place is :at_free_list | :in_free_list(_) { walk.check_free_list(saved.free.more) }
   walk
 }
 
@@ -39,7 +55,7 @@ fn Walk.check_page(
   decreases current.height
 
   // If the way back to its place counted, a call with a small allowance would never get further.
-  is_on_the_way = leads_to_start and not current.is_leaf()
+  is_on_the_way = leads_to_start and (not current.is_leaf() or @place is :in_value(_, _))
   if not is_on_the_way and not @spend() { return false }
   contents = current.read_rows() catch :damaged(_) {
     @findings.push(finding.of_page(keys, current.child.link))
@@ -53,6 +69,9 @@ fn Walk.check_page(
       child = current.below(contents.cell(row))
       child_keys = finding.range_of_child(keys, contents, row)
       if not @check_page(child, child_keys, start, leads_to_start and row == first) { return false }
+    } else if contents.key(row) >= start {
+      link = cell.chain_of(contents.cell(row), current.at()) else continue
+      if not @check_value(contents.key(row), link) { return false }
     }
   }
 
@@ -61,7 +80,58 @@ fn Walk.check_page(
 }
 
 fn Walk.pass_range(edit self, keys: KeyRange) {
-  @place = if keys.end is some(end) { :at_key(end) } else { :finished }
+  @place = if keys.end is some(end) { :at_key(end) } else { :at_free_list }
+}
+
+// Returns false if the allowance ran out first.
+fn Walk.check_value(edit self, key: [u8], first: Link) -> Bool fails Problem {
+  var start = first
+  if @place is :in_value(paused_key, trail) and paused_key == key {
+    if trail.first != first { return true }
+    start = trail.next
+  }
+
+  outcome = @check_chain(start, chain.read_block)
+  match outcome {
+    :intact => {}
+    :damaged => @findings.push(finding.of_value(key))
+    :paused(next) => @place = :in_value(key, Trail { first, next })
+  }
+
+  outcome is not :paused(_)
+}
+
+fn Walk.check_free_list(edit self, head: Link?) fails Problem {
+  before = replace(edit @place, :finished)
+  first = head else return
+  var start = first
+  if before is :in_free_list(trail) {
+    if trail.first != first { return }
+    start = trail.next
+  }
+
+  match @check_chain(start, draft.read_free_list) {
+    :intact => {}
+    :damaged => @findings.push(finding.of_free_list())
+    :paused(next) => @place = :in_free_list(Trail { first, next })
+  }
+}
+
+type Outcome = intact | damaged | paused(Link)
+
+fn Walk.check_chain(
+  edit self,
+  start: Link,
+  read_block: fn(Link, edit List<u8>) -> Link? fails Problem,
+) -> Outcome fails Problem {
+  var next: Link? = start, payload = List<u8>()
+  while next is some(link) {
+    if not @spend() { return :paused(link) }
+    next = read_block(link, edit payload) catch :damaged(_) { return :damaged }
+    payload.clear()
+  }
+
+  :intact
 }
 
 // Takes one block from the allowance, if it has any left.

@@ -92,8 +92,15 @@ fn Draft.refill(edit self) fails Problem {
   if not @free.listed.is_empty() { return }
   link = @free.more else return
   var payload = List<u8>()
-  @free.more = chain.read_block(link, edit payload)
-  if payload.size != 4 * spill_size { fail :damaged(link.at) }
+  @free.more = read_free_list(link, edit payload)
   @free.listed = payload.load_le32s(at => at)
   @release(link)
+}
+
+// Replaces `payload` with that of a block in the chain of free blocks, and returns the next link.
+pub fn read_free_list(link: Link, edit payload: List<u8>) -> Link? fails Problem {
+  payload.clear()
+  next = chain.read_block(link, edit payload)
+  if payload.size != 4 * spill_size { fail :damaged(link.at) }
+  next
 }

@@ -77,7 +77,12 @@ test "a check doesn't pass a file that has lost both copies of its header" {
 
 test "a read that fails isn't a finding, and the pass goes on with nothing missed" {
   var store = save_messages()
-  expected = messages.damage_three_pages()
+  expected = if each(true, false) {
+    messages.damage_three_pages()
+  } else {
+    messages.damage_every_kind(edit store)
+  }
+
   reads_before = Device.reads
   _ = full_pass(edit store)
   for good_reads in 0..Device.reads - reads_before {
@@ -113,4 +118,64 @@ test "a check fails with :must_reopen once a later release has set a flag of its
   header.store_le32(8, crc.crc32c(0, header[12..]))
   expect Device.write(0, header) is :done
   expect store.check(8) fails :must_reopen
+}
+
+test "a pass over a good file finds nothing, and keeps to its allowance inside a huge value" {
+  var store = save_messages()
+  store.put("video", messages.video())
+  for allowance in [8, 1] { expect measured_pass(edit store, allowance, 2).is_empty() }
+}
+
+test "a value that's replaced while the pass is inside it isn't a finding" {
+  var store = save_messages()
+  store.put("video", messages.video())
+  for _ in 0..20 {
+    report = store.check(8)
+    expect report.findings.is_empty() and report.progress is :more
+  }
+
+  for fill in [u8(2), 3] { store.put("video", messages.video(fill)) }
+  expect full_pass(edit store).is_empty()
+}
+
+test "a pass ends even if a value and the free list change before each call" {
+  var store = apiece.open(:newer)
+  store.put("video", messages.video(9))
+  for call in 0..u8(3) {
+    store.put("video", messages.video(call))
+    report = store.check(1)
+    expect report.findings.is_empty() and (report.progress is :done) == (call == 2)
+  }
+}
+
+test "a pass keeps its place in a value whose page is edited and converted" {
+  var store = apiece.open(:newer), findings = List<Finding>()
+  store.put("photo", "x".repeat(10 * 4084))
+  damage(path_to("photo")[10])
+  for call in 0..11 {
+    report = store.check(1)
+    expect (report.progress is :done) == (call == 10)
+    findings.extend(report.findings)
+    store.put("album/{call}", "x".repeat(1000))
+    if call % 2 == 0 { store.begin_upgrade() } else { store.begin_reverse() }
+    _ = store.sweep(8)
+  }
+
+  expect losses(findings) == [:value("photo".bytes)]
+}
+
+test "a value that has two damaged blocks is found once" {
+  var store = apiece.open(:newer)
+  store.put("tea", "green")
+  store.put("photo", "x".repeat(9000))
+  var pieces = copy path_to("photo")[1..]
+  pieces.remove(each(0..3))
+  for at in pieces { damage(at) }
+  expect losses(full_pass(edit store)) == [:value("photo".bytes)]
+}
+
+test "values and ranges are found in key order, and the free list last" {
+  var store = save_messages()
+  expected = messages.damage_every_kind(edit store)
+  for allowance in [1, 2, 8, 1000] { expect measured_pass(edit store, allowance, 2) == expected }
 }

@@ -49,9 +49,14 @@ pub fn page_of(n: Int) -> u32 {
   path_to(message(n)).last() else panic("the store has a page")
 }
 
-pub fn damage(at: u32) {
+fn block_at(at: u32) -> device.Block {
   var block: device.Block = [0; 4096]
   expect Device.read(at, edit block) is :done
+  block
+}
+
+pub fn damage(at: u32) {
+  var block = block_at(at)
   block[99] ^= 0xff
   expect Device.write(at, block) is :done and Device.sync() is :done
 }
@@ -60,6 +65,31 @@ pub fn damage(at: u32) {
 pub fn damage_three_pages() -> List<Loss> {
   for n in [0, 34, 1999] { damage(page_of(n)) }
   [lost_messages(none, 34), lost_messages(34, 68), lost_messages(1969, none)]
+}
+
+pub fn video(fill: u8 = 1) -> List<u8> { List.filled(5_000_000, fill) }
+
+// The blocks that hold the list of free blocks, starting with the one that the header links to.
+pub fn free_list_blocks() -> List<u32> {
+  var found = List<u32>(), at = block_at(0).load_le32(44)
+  while at != 0 {
+    found.push(at)
+    at = block_at(at).load_le32(4)
+  }
+
+  found
+}
+
+// Adds to the messages, and damages a large value, a page, another value and the free list.
+pub fn damage_every_kind(edit store: Store) -> List<Loss> {
+  for key in ["album", "photo", "poster"] { store.put(key, "x".repeat(9000)) }
+  store.put("video", video())
+  store.remove("video")
+  for at in [path_to("album")[4], page_of(1000), path_to("poster")[2], free_list_blocks()[1]] {
+    damage(at)
+  }
+
+  [:value("album".bytes), lost_messages(986, 1020), :value("poster".bytes), :free_list]
 }
 
 pub fn full_pass(edit store: Store, allowance: Size = 8) -> List<Finding> {

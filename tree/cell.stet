@@ -55,7 +55,8 @@ pub fn release(edit draft: Draft, cell: [u8], leaf: u32) fails Problem {
   }
 }
 
-fn chain_of(cell: [u8], leaf: u32) -> Link? fails Problem {
+// The first block of a large value, or none for a value that's in the cell itself.
+pub fn chain_of(cell: [u8], leaf: u32) -> Link? fails Problem {
   if cell.first() == inline_tag { return none }
   if cell.first() != chained_tag or cell.size != 1 + link_size { fail :damaged(leaf) }
   blocks.load_link(cell, 1) else fail :damaged(leaf)
