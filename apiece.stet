@@ -2,6 +2,7 @@
 
 pub module
 
+import ./damage/discard
 import ./damage/finding
 import ./damage/pass { Place }
 import ./device { Block, Device }
@@ -346,6 +347,16 @@ pub fn Store.check(edit self, allowance: Size) -> Report fails Problem uses Devi
   progress: Progress = if walk.place is :finished { :done } else { :more }
   @place = if progress is :done { pass.beginning } else { walk.place }
   Report { findings: walk.findings, progress }
+}
+
+// Gives up what a finding names, if that's still damaged, and returns whether it gave up anything.
+// It's one atomic edit. The finding may be old, or from an earlier Store on this file.
+pub fn Store.discard(edit self, found: Finding) -> Bool fails Problem uses Device {
+  @check_is_current()
+  var draft = Draft(@saved), root = node.root_of(@saved)
+  gave_up = discard.apply(edit draft, edit root, found)
+  if gave_up { @commit(draft, root) } else { @save_stage(@saved.stage) }
+  gave_up
 }
 
 // The disk has another header if a save failed partway but took effect, or if a second Store has

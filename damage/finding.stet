@@ -28,3 +28,9 @@ pub type Finding {
 pub fn of_page(take keys: KeyRange, page: Link) -> Finding { Finding { loss: :range(keys), page } }
 pub fn of_value(key: [u8]) -> Finding { Finding { loss: :value(key) } }
 pub fn of_free_list() -> Finding { Finding { loss: :free_list } }
+
+// Whether a finding has told of every record under a page. A page with the same link has the
+// records that it had when it was found, whatever its range is now.
+pub fn names_page(found: Finding, keys: KeyRange, page: Link) -> Bool {
+  found.page == page or found.loss == :range(keys)
+}

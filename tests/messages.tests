@@ -3,7 +3,7 @@
 import apiece { Batch, Finding, KeyRange, Loss, Release, Store }
 import apiece/device { Device }
 import apiece/simulated { SimulatedDisk }
-import ./helpers { finish_sweep }
+import ./helpers { Records, finish_sweep }
 
 pub fn message(n: Int) -> List<u8> { "msg/{n.zero_pad(8)}".into_bytes() }
 
@@ -25,6 +25,20 @@ pub fn upgraded_messages(count: Int = 2000) -> Store {
 
 pub fn lost_messages(start: Int?, end: Int?) -> Loss {
   :range(KeyRange { start: start.map(n => message(n)), end: end.map(n => message(n)) })
+}
+
+pub fn covers(loss: Loss, key: [u8]) -> Bool {
+  match loss {
+    :range(keys) =>
+      not (keys.start is some(start) and key < start) and not (keys.end is some(end) and key >= end)
+    :value(own) => key == own
+    :free_list => false
+  }
+}
+
+pub fn messages_outside(lost: [Loss], count: Int = 2000) -> Records {
+  all = List.filled_by(count, n => (message(n), body(n)))
+  all.filter(((key, _)) => not lost.any(loss => covers(loss, key)))
 }
 
 type ReadLog { places: List<u32> = [] }

@@ -39,6 +39,17 @@ pub fn load(cell: [u8], leaf: u32, edit value: List<u8>) fails Problem {
   while next is some(link) { next = chain.read_block(link, edit value) }
 }
 
+// Whether any block of a value is damaged.
+pub fn is_damaged(cell: [u8], leaf: u32) -> Bool fails Problem {
+  var next = chain_of(cell, leaf), payload = List<u8>()
+  while next is some(link) {
+    next = chain.read_block(link, edit payload) catch :damaged(_) { return true }
+    payload.clear()
+  }
+
+  false
+}
+
 // Frees the blocks of a value that's replaced or removed. A damaged block is freed too, but its
 // link could lead into another record, so the blocks after it stay unused.
 pub fn release(edit draft: Draft, cell: [u8], leaf: u32) fails Problem {
