@@ -353,7 +353,7 @@ pub fn Store.check(edit self, allowance: Size) -> Report fails Problem uses Devi
 // It's one atomic edit. The finding may be old, or from an earlier Store on this file.
 pub fn Store.discard(edit self, found: Finding) -> Bool fails Problem uses Device {
   @check_is_current()
-  var draft = Draft(@saved), root = node.root_of(@saved)
+  var draft = Draft(@saved, avoids_damage: true), root = node.root_of(@saved)
   gave_up = discard.apply(edit draft, edit root, found)
   if gave_up { @commit(draft, root) } else { @save_stage(@saved.stage) }
   gave_up

@@ -19,13 +19,16 @@ pub type Draft {
 
   // These become free at the commit. Until then, the saved header still leads to them.
   released: List<u32> = [],
+
+  // If so, a damaged list of free blocks is left as it is, and the file grows instead.
+  avoids_damage: Bool,
 }
   claim every method { @stage == old @stage }
 
-pub fn Draft.new(saved: Header) -> Draft {
+pub fn Draft.new(saved: Header, avoids_damage: Bool = false) -> Draft {
   claim result.stage == saved.stage
 
-  Draft { stage: saved.stage, free: saved.free }
+  Draft { stage: saved.stage, free: saved.free, avoids_damage }
 }
 
 // Writes a block to a free place.
@@ -111,7 +114,11 @@ fn Draft.refill(edit self) fails Problem {
   if not @free.listed.is_empty() { return }
   link = @free.more else return
   var payload = List<u8>()
-  @free.more = read_free_list(link, edit payload)
+  @free.more = read_free_list(link, edit payload) catch :damaged(at) {
+    if @avoids_damage { return }
+    fail :damaged(at)
+  }
+
   @free.listed = payload.load_le32s(at => at)
   @release(link)
 }

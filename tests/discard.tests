@@ -164,3 +164,36 @@ test "a finding doesn't discard a page above it that has since been damaged" {
   expect not store.discard(found)
   _ = only_finding(edit store, lost_messages(none, none))
 }
+
+test "a damaged next page doesn't stop the discard of a value that leaves its own page sparse" {
+  var store = save_messages(), batch = apiece.Batch()
+  for n in 0..28 { batch.remove(message(n)) }
+  photo = "album/".pad_end(512)
+  batch.put(photo, "x".repeat(9000))
+  store.apply(batch)
+  next_page = page_of(34)
+  for at in [path_to(photo)[2], next_page] { damage(at) }
+  expect store.remove(photo) fails :damaged(next_page)
+
+  expect store.discard(full_pass(edit store)[0]) and store.get(photo) is none
+  _ = only_finding(edit store, lost_messages(34, 68))
+}
+
+test "a damaged free list doesn't stop another discard, and isn't given up with it" {
+  var store = save_messages()
+  for key in ["film", "video"] { store.put(key, messages.video()) }
+  store.remove("video")
+
+  // After this the header lists only two free blocks, and the film's discard needs four.
+  store.put("photo", "x".repeat((Device.blocks[0].load_le32(52) - 2) * 4084))
+  expect Device.blocks[0].load_le32(52) == 2
+  list = messages.free_list_blocks()[0]
+  for at in [path_to("film")[1200], list] { damage(at) }
+  expect store.remove("film") fails :damaged(list)
+
+  findings = full_pass(edit store)
+  expect losses(findings) == [:value("film".bytes), :free_list]
+  expect store.discard(findings[0]) and store.get("film") is none
+  _ = only_finding(edit store, :free_list)
+  expect store.discard(findings[1]) and full_pass(edit store).is_empty()
+}
