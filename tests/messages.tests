@@ -2,7 +2,6 @@
 
 import apiece { Batch, Finding, KeyRange, Loss, Release, Store }
 import apiece/device { Device }
-import apiece/simulated { SimulatedDisk }
 import ./helpers { Records, finish_sweep }
 
 pub fn message(n: Int) -> List<u8> { "msg/{n.zero_pad(8)}".into_bytes() }

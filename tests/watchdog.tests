@@ -81,10 +81,10 @@ fn needed_by_a_launch(disk: SimulatedDisk) -> Set<u32> {
   needed
 }
 
-fn in_use(blocks: [Block], header: Block) -> List<u32> {
+pub fn in_use(blocks: [Block], header: Block) -> List<u32> {
   var owned = List<u32>()
-  if header.load_le32(24) != 0 { walk_tree(blocks, header.load_le32(24), edit owned) }
-  _ = walk_chain(blocks, header.load_le32(44), edit owned)
+  if header.load_le32(24) != 0 { walk_tree(blocks, header[24..], edit owned) }
+  _ = walk_chain(blocks, header[44..], edit owned)
   owned
 }
 
@@ -96,36 +96,51 @@ pub fn Watchdog.status(self) -> apiece.Status {
 
 // Checks that the counts are true, and that each block has exactly one owner, or else is in `lost`.
 pub fn audit(blocks: [Block], status: apiece.Status, lost: [u32] = []) {
+  all = List.filled_by(blocks[0].load_le32(40), at => u32(at))
+  expect (audit_counts(blocks, status) + lost).sorted() == all
+}
+
+// Checks that the counts are true, and returns each block once for each of its owners.
+pub fn audit_counts(blocks: [Block], status: apiece.Status) -> List<u32> {
   header = blocks[0]
   var owned: List<u32> = [0, 1]
-  if header.load_le32(24) != 0 { walk_tree(blocks, header.load_le32(24), edit owned) }
+  if header.load_le32(24) != 0 { walk_tree(blocks, header[24..], edit owned) }
   expect status.old_pages == owned.count(at => blocks[at][0] == 'O')
   expect status.new_pages == owned.count(at => is_new_style(blocks[at]))
   expect status.needs_new_reader == has_mark(header)
 
-  chained = walk_chain(blocks, header.load_le32(44), edit owned)
+  chained = walk_chain(blocks, header[44..], edit owned)
   listed = header[56..56 + 4 * header.load_le32(52)]
   owned.extend(concat([chained, listed]).load_le32s(at => at))
-  expect (owned + lost).sorted() == List.filled_by(header.load_le32(40), at => u32(at))
+  owned
 }
 
-fn walk_tree(blocks: [Block], at: u32, edit owned: List<u32>) {
+// A damaged block has an owner, but nothing can be traced from it.
+fn is_damaged(blocks: [Block], link: [u8]) -> Bool {
+  crc.crc32c(0, blocks[link.load_le32(0)]) != link.load_le32(4)
+}
+
+fn walk_tree(blocks: [Block], link: [u8], edit owned: List<u32>) {
+  at = link.load_le32(0)
   owned.push(at)
+  if is_damaged(blocks, link) { return }
   for cell in cells_of(blocks[at]) {
     if blocks[at][0] == 'B' {
-      walk_tree(blocks, cell.load_le32(0), edit owned)
+      walk_tree(blocks, cell, edit owned)
     } else if cell[0] == 1 {
-      _ = walk_chain(blocks, cell.load_le32(1), edit owned)
+      _ = walk_chain(blocks, cell[1..], edit owned)
     }
   }
 }
 
-fn walk_chain(blocks: [Block], first: u32, edit owned: List<u32>) -> List<u8> {
-  var payload = List<u8>(), at = first
-  while at != 0 {
+fn walk_chain(blocks: [Block], first: [u8], edit owned: List<u32>) -> List<u8> {
+  var payload = List<u8>(), link = first
+  while link.load_le32(0) != 0 {
+    at = link.load_le32(0)
     owned.push(at)
+    if is_damaged(blocks, link) { break }
     payload.extend(blocks[at][12..12 + blocks[at].load_le16(2)])
-    at = blocks[at].load_le32(4)
+    link = blocks[at][4..]
   }
 
   payload
