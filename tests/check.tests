@@ -179,3 +179,15 @@ test "values and ranges are found in key order, and the free list last" {
   expected = messages.damage_every_kind(edit store)
   for allowance in [1, 2, 8, 1000] { expect measured_pass(edit store, allowance, 2) == expected }
 }
+
+test "a free list that's used up while the pass is inside it isn't a finding" {
+  var store = apiece.open(:newer)
+  store.put("video", messages.video())
+  store.remove("video")
+  next = messages.free_list_blocks()[1]
+  list = Device.blocks[next]
+  expect store.check(1).progress is :more
+  for fill in [u8(2), 3] { store.put("video", messages.video(fill)) }
+  expect Device.blocks[next] != list and not messages.free_list_blocks().is_empty()
+  expect full_pass(edit store).is_empty()
+}
