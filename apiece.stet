@@ -339,6 +339,16 @@ pub data Report { findings: List<Finding>, progress: Progress }
 // `allowance` blocks, apart from the header and the pages that lead to where it is. The call after
 // `:done` begins a new pass.
 pub fn Store.check(edit self, allowance: Size) -> Report fails Problem uses Device {
+  claim never uses Device.write
+  claim @saved == old @saved
+
+  // The header has two copies, and one page at each level leads to where the pass is.
+  claim if succeeds { Device.read.calls.size <= allowance + 2 + @saved.height + 1 }
+
+  // Neither a failed read nor another Store's save is taken for damage, or makes the pass skip any.
+  claim if succeeds { blocks.no_read_failed() and was_found_on_disk(@saved) }
+  claim if fails { @place == old @place }
+
   // A header that has an unknown flag was saved by a later release.
   found = header.load() catch :needs_newer_release { fail :must_reopen }
   if found != @saved { fail :must_reopen }
@@ -352,6 +362,14 @@ pub fn Store.check(edit self, allowance: Size) -> Report fails Problem uses Devi
 // Gives up what a finding names, if that's still damaged, and returns whether it gave up anything.
 // It's one atomic edit. The finding may be old, or from an earlier Store on this file.
 pub fn Store.discard(edit self, found: Finding) -> Bool fails Problem uses Device {
+  claim if succeeds and not result { @saved == old @saved }
+  claim if succeeds and result { discard.was_found_again(found) }
+  claim if succeeds { blocks.no_read_failed() }
+
+  // The free list costs no record, and no discard sets an upgrade or a reversal back.
+  claim if found.loss is :free_list { node.root_of(@saved) == node.root_of(old @saved) }
+  claim @saved.stage == old @saved.stage
+
   @check_is_current()
   var draft = Draft(@saved, avoids_damage: true), root = node.root_of(@saved)
   gave_up = discard.apply(edit draft, edit root, found)

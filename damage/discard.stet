@@ -1,5 +1,8 @@
 // Gives up what a finding names. A finding may be old, so the damage has to be found again first.
 
+import ../device { Device }
+import ../file/blocks
+import ../file/chain
 import ../file/draft { Draft }
 import ../file/problem { Problem }
 import ../format/rows { Rows }
@@ -7,8 +10,27 @@ import ../tree/cell
 import ../tree/node { Node }
 import ./finding { Finding, KeyRange }
 
+// Whether this call has met damage of the finding's kind. A page has to be one that the finding
+// names.
+pub spec fn was_found_again(target: Finding) -> Bool {
+  match target.loss {
+    :range(_) => any Node.read_rows(page) failed :damaged(_) {
+      any finding.names_page(found, _, link) returned true {
+        found == target and link == page.child.link
+      }
+    }
+    :value(_) => chain.read_block failed :damaged(_)
+    :free_list => draft.read_free_list failed :damaged(_)
+  }
+}
+
 // Returns whether it gave anything up. If it didn't, there's nothing to commit.
 pub fn apply(edit draft: Draft, edit root: Node?, target: Finding) -> Bool fails Problem {
+  claim before Device.write(at, block) { (old draft.stage).allows(at, block) }
+  claim if succeeds { blocks.no_read_failed() }
+  claim if succeeds and result { was_found_again(target) }
+  claim if target.loss is :free_list { root == old root }
+
   key: List<u8> = match target.loss {
     :range(keys) => keys.start else []
     :value(own) => own
@@ -34,6 +56,23 @@ fn rewrite(
   edit out: Rows,
 ) -> Bool fails Problem {
   decreases current.height
+  claim before Device.write(at, block) { (old draft.stage).allows(at, block) }
+  claim if succeeds { blocks.no_read_failed() }
+  claim if succeeds and result { was_found_again(target) }
+
+  // A page that can be read loses at most one row. In a leaf, that has the finding's key.
+  claim if succeeds and result {
+    (any Node.read_rows(page) failed :damaged(_) { page == current })
+      or any Node.read_rows(page) returned contents {
+        items = contents.items()
+        row = contents.row_for(key)
+        page == current
+          and row < items.size
+          and (not current.is_leaf() or (target.loss is :value(told) and told == items[row].key))
+          and ((old out).items() + items[..row]).is_prefix_of(out.items())
+          and out.items().last_items(items.size - row - 1) == items[row + 1..]
+      }
+  }
 
   contents = current.read_rows() catch :damaged(_) {
     if not finding.names_page(target, keys, current.child.link) { return false }
@@ -42,7 +81,7 @@ fn rewrite(
   }
 
   row = contents.row_for(key)
-  for kept in 0..row { out.push(contents.key(kept), contents.cell(kept)) }
+  keep(contents, 0, row, edit out)
   if current.is_leaf() {
     if target.loss != :value(contents.key(row)) { return false }
     if not cell.is_damaged(contents.cell(row), current.at()) { return false }
@@ -55,7 +94,18 @@ fn rewrite(
     node.write_pages(edit draft, child.height, edit run, edit out)
   }
 
-  for kept in row + 1..contents.count() { out.push(contents.key(kept), contents.cell(kept)) }
+  keep(contents, row + 1, contents.count(), edit out)
   draft.release(current.child.link)
   true
+}
+
+fn keep(contents: Rows, first: Int, end: Int, edit out: Rows) {
+  require 0 <= first <= end <= contents.count()
+  claim out.items() == (old out).items() + contents.items()[first..end]
+
+  for row in first..end {
+    invariant out.items() == (old out).items() + contents.items()[first..row]
+
+    out.push(contents.key(row), contents.cell(row))
+  }
 }

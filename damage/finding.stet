@@ -24,6 +24,7 @@ pub type Finding {
   // A damaged page's range grows as its neighbors go, so a discard knows the page by its link.
   page: Link? = none,
 }
+  claim (@page is not none) == (@loss is :range(_))
 
 pub fn of_page(take keys: KeyRange, page: Link) -> Finding { Finding { loss: :range(keys), page } }
 pub fn of_value(key: [u8]) -> Finding { Finding { loss: :value(key) } }

@@ -1,6 +1,7 @@
 // Looks for damage, a few blocks at a time. An edit may use any block again, so a pass remembers
 // its place as a key, and each call finds its way there from the saved header, with no cache.
 
+import ../device { Device }
 import ../file/blocks { Link }
 import ../file/chain
 import ../file/draft
@@ -31,6 +32,9 @@ pub type Walk { pub place: Place, pub findings: List<Finding> = [], remaining: S
 
 // Reads the pages that lead to `place`, and then up to `allowance` more blocks.
 pub fn advance(saved: Header, place: Place, allowance: Size) -> Walk fails Problem {
+  claim if succeeds { Device.read.calls.size <= saved.height + 1 + allowance }
+  claim if succeeds { blocks.no_read_failed() }
+
   var walk = Walk { place, remaining: allowance }
   if place is :at_key(start) | :in_value(start, _) {
     if node.root_of(saved) is some(root) {
@@ -53,6 +57,11 @@ fn Walk.check_page(
   leads_to_start: Bool,
 ) -> Bool fails Problem {
   decreases current.height
+  claim if succeeds { blocks.no_read_failed() }
+  claim if succeeds {
+    uncounted = if leads_to_start { current.height + 1 } else { 0 }
+    Device.read.calls.size <= old @remaining - @remaining + uncounted
+  }
 
   // If the way back to its place counted, a call with a small allowance would never get further.
   is_on_the_way = leads_to_start and (not current.is_leaf() or @place is :in_value(_, _))
@@ -65,6 +74,11 @@ fn Walk.check_page(
 
   first = contents.row_for(start)
   for row in first..contents.count() {
+    invariant Device.read.calls.size
+      <= old @remaining
+        - @remaining
+        + if not leads_to_start { 0 } else if row == first { 1 } else { current.height + 1 }
+
     if not current.is_leaf() {
       child = current.below(contents.cell(row))
       child_keys = finding.range_of_child(keys, contents, row)
@@ -102,6 +116,8 @@ fn Walk.check_value(edit self, key: [u8], first: Link) -> Bool fails Problem {
 }
 
 fn Walk.check_free_list(edit self, head: Link?) fails Problem {
+  claim if succeeds { Device.read.calls.size <= old @remaining }
+
   before = replace(edit @place, :finished)
   first = head else return
   var start = first

@@ -33,6 +33,11 @@ pub fn count() -> u32 fails Problem {
   size
 }
 
+// A block that's past the end of the file counts as damage, and not as a failed read.
+pub spec fn no_read_failed() -> Bool {
+  every Device.read(_, _) returned answer { answer is :done | :past_the_end }
+}
+
 pub fn read_unchecked(at: u32) -> Block fails Problem {
   var block: Block = [0; block_size]
   match Device.read(at, edit block) {

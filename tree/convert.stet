@@ -34,6 +34,7 @@ fn rewrite(edit draft: Draft, current: Node, edit remaining: Size, edit out: Row
   decreases current.height
   proved require remaining > 0
   claim if succeeds { leaves_read() == old remaining - remaining }
+  claim before Device.write(at, block) { (old draft.stage).allows(at, block) }
 
   draft.release(current.child.link)
   if current.is_leaf() {
