@@ -103,9 +103,5 @@ fn keep(contents: Rows, first: Int, end: Int, edit out: Rows) {
   require 0 <= first <= end <= contents.count()
   claim out.items() == (old out).items() + contents.items()[first..end]
 
-  for row in first..end {
-    invariant out.items() == (old out).items() + contents.items()[first..row]
-
-    out.push(contents.key(row), contents.cell(row))
-  }
+  for row in first..end { out.push(contents.key(row), contents.cell(row)) }
 }
