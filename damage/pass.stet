@@ -21,8 +21,7 @@ pub type Place =
 
 // A place in a chain. A link's checksum covers the links after it, so `next` is still in the chain
 // for as long as that starts at `first`. Once it doesn't, `next` may be anything, and the pass
-// skips the chain. If it started again, an app that keeps replacing a value would hold it there for
-// ever.
+// skips the chain. If it started again, an app that keeps replacing a value would stall it.
 pub type Trail { first: Link, next: Link }
 
 pub const beginning = Place.at_key([])
@@ -129,6 +128,9 @@ fn Walk.check_free_list(edit self, head: Link?) fails Problem {
   match @check_chain(start, draft.read_free_list) {
     :intact => {}
     :damaged => @findings.push(finding.of_free_list())
+
+    // Discarding these findings may change the chain, so the next call takes it from the top.
+    :paused(_) if not @findings.is_empty() => @place = :at_free_list
     :paused(next) => @place = :in_free_list(Trail { first, next })
   }
 }

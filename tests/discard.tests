@@ -208,3 +208,19 @@ test "a discard by a store that's out of date writes nothing" {
   for found in findings { expect stale.discard(found) fails :must_reopen }
   expect Device.writes == writes
 }
+
+test "an app that discards as it goes finds the damaged free list in the same pass" {
+  var store = apiece.open(:newer), lost = List<Loss>()
+  for key in ["film", "video"] { store.put(key, messages.video()) }
+  store.remove("video")
+  for at in [path_to("film")[1200], messages.free_list_blocks()[1]] { damage(at) }
+  allowance = each(1, 2, 8)
+  for _ in 0..Device.blocks.size / allowance + 2 {
+    report = store.check(allowance)
+    for found in report.findings { expect store.discard(found) }
+    lost.extend(losses(report.findings))
+    if report.progress is :done { break }
+  }
+
+  expect lost == [:value("film".bytes), :free_list]
+}
