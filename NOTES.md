@@ -62,7 +62,8 @@ None.
   if there's nothing to find.
 - Damage to a copy of the header isn't a finding. If both are damaged, a check fails as `open` would.
 - A reversal knows a discarded new-style page by its first byte. So it also erases a block in use
-  that damage has given that byte. Reading it reports damage, before and after.
+  that damage has given that byte. Reading it reports damage, before and after. It doesn't go back
+  for a block that gets that byte after it was checked, which does the older release no harm.
 - If one copy of the header is damaged, opening mends it from the other, and so does any call that
   may write.
 - There is no lock, so calls of two Stores that overlap in time aren't protected.

@@ -39,6 +39,9 @@ fn exercise(edit store: Store) {
 
   measure("put", 20_000, _ => store.put(key_of(rng.below(record_count)), value))
   measure("scan everything", 1, _ => store.scan("", (_, _) => true))
+  measure("check 8 blocks", 20_000, _ => {
+    if not store.check(8).findings.is_empty() { panic("a good file has a finding") }
+  })
 }
 
 fn sweep(name: Str, edit store: Store) {
