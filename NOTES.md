@@ -28,6 +28,9 @@ None.
     release opens my file.
 14. A pass finds all damage to records that was there from its start to its end, and gives no false
     finding, whatever I edit, sweep or discard meanwhile.
+15. If I've only read since my file was marked, one sweep ends its reversal, and the older release then
+    reads every one of my records. That leaves out files that an earlier version of the package marked.
+16. Marking that file and withdrawing the mark take the same work for any size of file.
 
 ## Other rules
 - A record is a key and a value, both bytes, kept in key order.
@@ -39,6 +42,11 @@ None.
   empty batch isn't an edit, and doesn't touch the disk.
 - A new file is in the old format, whichever release makes it.
 - An upgrade may begin again during or after a reversal. A finished upgrade can still be reversed.
+- An upgrade is unused until, before `begin_reverse`, an edit, a sweep or a discard sets out to change
+  the file, even if it then fails. An empty batch, a key that's too long, a sweep with nothing to
+  convert and a discard with nothing to give up don't use it.
+- An upgrade that begins again during a reversal is unused only if the one being reversed was.
+- `sweep(0)` doesn't end an unused upgrade's reversal, unless the file was only a header when that began.
 - A reversal that an earlier version of the package began has no saved size. Its B is the file's size
   at the first sweep that finds no page left to convert.
 - An edit that leaves a page under a quarter full merges it with the next one in its branch, which
