@@ -212,7 +212,7 @@ pub fn open(release: Release) -> Store fails Problem uses Device {
   saved = header.load()
   if not release.may_open(status_of(saved)) { fail :needs_newer_release }
   saved.settle()
-  Store { release, saved }
+  Store { release, saved: saved.as_used() }
 }
 
 // Marks the file as needing the new reader. From then on, even after a relaunch, each page that's
@@ -226,13 +226,13 @@ pub fn Store.begin_upgrade(edit self) fails Problem uses Device {
   claim if succeeds { @saved == Header { ..old @saved, stage: :upgrading } }
 
   if @release is :older { fail :needs_newer_release }
-  @check_is_current()
+  _ = @check_is_current()
   if @saved.stage is :upgrading { return @save_stage(:upgrading) }
-  next = Header { ..@saved, stage: :upgrading }
+  next = Header { ..@saved, stage: if @saved.is_clean() { :unused } else { :upgrading } }
 
   // Both copies are made durable, so that the mark survives damage to either.
   next.settle() catch cause { fail problem.when_saving(cause) }
-  @saved = next
+  @saved = next.as_used()
 }
 
 // Turns back. From then on, even after a relaunch, each page that's edited or swept gets the old
@@ -241,7 +241,7 @@ pub fn Store.begin_reverse(edit self) fails Problem uses Device {
   claim if succeeds { @saved.stage is not :upgrading }
   claim @saved == Header { ..old @saved, stage: @saved.stage }
 
-  @check_is_current()
+  _ = @check_is_current()
   if @saved.stage is not :upgrading { return @save_stage(@saved.stage) }
 
   // This asks the device, since a killed change can leave pages past the blocks that we know of.
@@ -270,8 +270,9 @@ pub fn Store.sweep(edit self, allowance: Size) -> Progress fails Problem uses De
     (result is :done) == (@saved.old_pages() == 0)
   }
 
-  @check_is_current()
+  _ = @check_is_current()
   if allowance > 0 and @unconverted_root() is some(root) {
+    @use_upgrade()
     var draft = Draft(@saved)
     converted = convert.some_leaves(edit draft, root, allowance)
     @commit(draft, converted)
@@ -327,7 +328,8 @@ fn Store.change(edit self, changes: [Change]) fails Problem {
 
   if changes.any(change => change.key.size > max_key_size) { fail :key_too_long }
   if changes.is_empty() { return }
-  @check_is_current()
+  _ = @check_is_current()
+  @use_upgrade()
   var draft = Draft(@saved)
   root = update.apply(edit draft, node.root_of(@saved), changes)
   @commit(draft, root)
@@ -351,7 +353,7 @@ pub fn Store.check(edit self, allowance: Size) -> Report fails Problem uses Devi
 
   // A header that has an unknown flag was saved by a later release.
   found = header.load() catch :needs_newer_release { fail :must_reopen }
-  if found != @saved { fail :must_reopen }
+  if found.as_used() != @saved { fail :must_reopen }
 
   walk = pass.advance(@saved, @place, allowance)
   progress: Progress = if walk.place is :finished { :done } else { :more }
@@ -370,32 +372,54 @@ pub fn Store.discard(edit self, found: Finding) -> Bool fails Problem uses Devic
   claim if found.loss is :free_list { node.root_of(@saved) == node.root_of(old @saved) }
   claim @saved.stage == old @saved.stage
 
-  @check_is_current()
+  _ = @check_is_current()
+  if @saved.may_be_unused() and not @would_give_up(found) {
+    @save_stage(@saved.stage)
+    return false
+  }
+
+  @use_upgrade()
   var draft = Draft(@saved, avoids_damage: true), root = node.root_of(@saved)
   gave_up = discard.apply(edit draft, edit root, found)
   if gave_up { @commit(draft, root) } else { @save_stage(@saved.stage) }
   gave_up
 }
 
+// Tries a discard in a draft that writes no new-style page, and is never committed.
+fn Store.would_give_up(self, found: Finding) -> Bool fails Problem {
+  var trial = Draft(@saved.as_unused(), avoids_damage: true), root = node.root_of(@saved)
+  discard.apply(edit trial, edit root, found)
+}
+
+// A change that's killed leaves pages that nothing counts, so before it writes any, neither copy of
+// the header may call the upgrade unused. If a call that failed saw to that, it still needs a sync.
+fn Store.use_upgrade(self) fails Problem {
+  if @saved.may_be_unused() { @saved.settle() }
+}
+
 // The disk has another header if a save failed partway but took effect, or if a second Store has
 // written. A write that went by ours could then overwrite live pages, or miss a change of the mark.
-fn Store.check_is_current(self) fails Problem {
+// This returns the stage on the disk, which is ours unless the upgrade is unused.
+fn Store.check_is_current(self) -> Stage fails Problem {
   claim before Device.write(at, block) { keeps_mark(@saved.stage, at, block) }
   claim before Device.write(_, _) { was_found_on_disk(@saved) }
   claim before Device.write(at, block) { is_backed_up(@saved, at, block) }
   claim if succeeds { was_found_on_disk(@saved) and was_in_both_copies(@saved) }
 
-  if @saved.is_in_both() { return }
-  if header.load() != @saved { fail :must_reopen }
+  if @saved.may_be_unused() and @saved.as_unused().is_in_both() { return :unused }
+  if @saved.is_in_both() { return @saved.stage }
+  found = header.load()
+  if found.as_used() != @saved { fail :must_reopen }
 
   // One copy is damaged, or holds part of a failed save. Unless it's mended now, a torn save could
   // leave no good copy, or supply the rest of the failed one after its blocks have been used again.
-  @saved.settle()
+  found.settle()
+  found.stage
 }
 
 // A read only begins with the header after a failed save, so that most lookups read just one block.
 fn Store.check_can_read(self) fails Problem {
-  if @last_save_failed and header.load() != @saved { fail :must_reopen }
+  if @last_save_failed and header.load().as_used() != @saved { fail :must_reopen }
 }
 
 // What a read that failed should report. Once another Store has saved, our blocks may have been
@@ -410,7 +434,7 @@ fn Store.explain(self, cause: Problem) -> Problem {
     }
   }
 
-  if found == @saved { cause } else { :must_reopen }
+  if found.as_used() == @saved { cause } else { :must_reopen }
 }
 
 fn Store.commit(edit self, take draft: Draft, root: Node?) fails Problem {

@@ -4,7 +4,7 @@
 //    0  magic
 //    8  u32 CRC-32C of the rest of the block
 //   12  u32 feature flags
-//   16  u32 first block that a reverse sweep has yet to check
+//   16  u32 first block that a reverse sweep has yet to check, or 1 if an upgrade is unused
 //   20  u32 height of the tree
 //   24  the root: link, u32 old-style pages, u32 new-style pages
 //   40  u32 first block that has never been used
@@ -32,7 +32,9 @@ const magic = "apiece.1"
 const needs_new_reader_flag: u32 = 1
 const reversing_flag: u32 = 2
 
-pub type Stage = old_only | upgrading | reversing(Unchecked)
+// `unused` is an upgrade that has yet to write a new-style page. It has no flag of its own, so an
+// earlier version of this package takes it for `upgrading`, and saves it as that before it writes.
+pub type Stage = old_only | unused | upgrading | reversing(Unchecked)
 
 // The blocks `first..end` may still have a discarded new-style page. The end is the file's size
 // when the reversal began, which earlier versions of this package didn't save.
@@ -69,6 +71,20 @@ pub fn Header.is_marked(self) -> Bool { @stage is not :old_only }
 pub fn Header.old_pages(self) -> u32 { @root?.old_pages else 0 }
 pub fn Header.new_pages(self) -> u32 { @root?.new_pages else 0 }
 
+// Whether it's known that no block has a new-style page, not even one that nothing counts.
+pub fn Header.is_clean(self) -> Bool { @new_pages() == 0 and @stage is :old_only | :unused }
+
+// The header that a Store goes by. It doesn't remember that an upgrade is unused, since a change
+// that fails, even another Store's, can end that and leave all the rest as it was.
+pub fn Header.as_used(self) -> Header {
+  Header { ..self, stage: if @stage is :unused { :upgrading } else { @stage } }
+}
+
+pub fn Header.as_unused(self) -> Header { Header { ..self, stage: :unused } }
+
+// Whether a Store that goes by this header might find it unused on the disk.
+pub fn Header.may_be_unused(self) -> Bool { @stage is :upgrading and @new_pages() == 0 }
+
 pub fn Child.bytes(self) -> [u8; child_size] {
   claim if @link.at != 0 { child_from(result) == self }
 
@@ -93,7 +109,7 @@ spec fn Header.is_sound(self) -> Bool {
   @free.listed.size <= max_listed_free
     and @root?.link.at != 0
     and @free.more?.at != 0
-    and (@new_pages() == 0 or @stage is not :old_only)
+    and (@new_pages() == 0 or @stage is :upgrading | :reversing(_))
 }
 
 // The layout at the top of this file, in its three parts.
@@ -106,7 +122,9 @@ spec fn Header.is_laid_out_in(self, block: Block) -> Bool {
 spec fn holds_stage(bytes: [u8], end_bytes: [u8], stage: Stage) -> Bool {
   bytes.size == 8 and end_bytes.size == 4 and match stage {
     :old_only => bytes.load_le32(0) == 0 and end_bytes.load_le32(0) == 0
-    :upgrading => bytes.load_le32(0) == 1 and end_bytes.load_le32(0) == 0
+    :unused => bytes.load_le32(0) == 1 and bytes.load_le32(4) == 1 and end_bytes.load_le32(0) == 0
+    :upgrading =>
+      bytes.load_le32(0) == 1 and bytes.load_le32(4) == 0 and end_bytes.load_le32(0) == 0
     :reversing(unchecked) => bytes.load_le32(0) == 3
       and bytes.load_le32(4) == unchecked.first
       and end_bytes.load_le32(0) == (unchecked.end else 0)
@@ -158,6 +176,7 @@ fn store_stage(edit bytes: [u8], edit end_bytes: [u8], stage: Stage) {
 
   (flags, first, end) = match stage {
     :old_only => (u32(0), u32(0), u32(0))
+    :unused => (needs_new_reader_flag, u32(1), u32(0))
     :upgrading => (needs_new_reader_flag, u32(0), u32(0))
     :reversing(unchecked) =>
       (needs_new_reader_flag | reversing_flag, unchecked.first, unchecked.end else 0)
@@ -211,7 +230,11 @@ fn decode(block: Block, at: u32) -> Header fails Problem {
   unchecked = Unchecked { first: block.load_le32(16), end: FileSize.of(block.load_le32(4056)) }
   stage: Stage = match block.load_le32(12) {
     0 => :old_only
-    flags if flags == needs_new_reader_flag => :upgrading
+    flags if flags == needs_new_reader_flag => if block.load_le32(16) == 1 {
+      :unused
+    } else {
+      :upgrading
+    }
     flags if flags == (needs_new_reader_flag | reversing_flag) => :reversing(unchecked)
     else => fail :needs_newer_release
   }
@@ -229,7 +252,7 @@ fn decode(block: Block, at: u32) -> Header fails Problem {
     },
   }
 
-  if header.new_pages() > 0 and not header.is_marked() { fail :damaged(at) }
+  if header.new_pages() > 0 and stage is :old_only | :unused { fail :damaged(at) }
   header
 }
 

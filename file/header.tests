@@ -22,7 +22,8 @@ fn loaded(take disk: SimulatedDisk) -> Header {
 }
 
 test "a header reads back as it was saved" (stage: Stage) {
-  header = Header { ..sample, stage, root: if stage is :old_only { none } else { sample.root } }
+  root = if stage is :old_only | :unused { none } else { sample.root }
+  header = Header { ..sample, stage, root }
   expect loaded(disk_of([header.encode()])) == header
 }
 
@@ -40,6 +41,12 @@ test "a reversal's end comes after the longest list of free blocks" {
 
   expect header.encode()[4052..4064].load_le32s(word => word) == [9, 71, 0]
   expect loaded(disk_of([header.encode()])) == header
+}
+
+test "an unused upgrade sets no flag but the mark, and can't count a new-style page" {
+  expect Header { stage: :unused }.encode()[12..20].load_le32s(word => word) == [1, 1]
+  expect Header { stage: :upgrading }.encode()[12..20].load_le32s(word => word) == [1, 0]
+  expect loaded(disk_of([sample.as_unused().encode()])) fails :damaged(0)
 }
 
 test "a save that loses power leaves the header from before or after it" {

@@ -29,7 +29,7 @@ pub fn advance(saved: Header, allowance: Size) -> Stage fails Problem {
       :reversing(next) => every at in before.first..next.first { is_left_clean(at) }
       :old_only => last Device.size returned :blocks(size)
         and every at in before.first..min(before.end else size, size) { is_left_clean(at) }
-      :upgrading => false
+      :unused | :upgrading => false
     }
   }
 

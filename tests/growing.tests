@@ -57,7 +57,9 @@ test "a reversal ends in an app that keeps saving photos" {
 
 test "a growing file's reversal erases the pages that a killed sweep left at its end" {
   var store = upgrading_messages()
-  Device.kill_after(30)
+
+  // The first five steps save that the upgrade is used.
+  Device.kill_after(5 + 30)
   expect store.sweep(1000) fails :disk_failed
   Device.restart()
   store = apiece.open(:newer)

@@ -49,7 +49,9 @@ test "an edit converts its page back during a reversal" {
 test "the pages of a killed sweep are erased, though nothing counts them" {
   var store = store_with(1000)
   store.begin_upgrade()
-  Device.kill_after(10)
+
+  // The first five steps save that the upgrade is used.
+  Device.kill_after(5 + 10)
   expect store.sweep(20) fails :disk_failed
   Device.restart()
   store = apiece.open(:newer)

@@ -53,14 +53,18 @@ test "each sweep converts its allowance of pages, and touches little else" {
   expect store.sweep(allowance) is :done
   store.begin_upgrade()
   expect store.sweep(0) is :more and apiece.status().new_pages == 0
-  var left = apiece.status().old_pages
+
+  // The first sweep saves the header once more, to say that the upgrade is used.
+  var left = apiece.status().old_pages, saves = 2
   while left > 0 {
     (reads, writes, syncs) = (Device.reads, Device.writes, Device.syncs)
     progress = store.sweep(allowance)
 
     // Beside the leaves, there are the header's two copies, the root, and at most two branches.
-    expect Device.reads - reads <= allowance + 5 and Device.writes - writes <= allowance + 5
-    expect Device.syncs - syncs == 3
+    expect Device.reads - reads <= allowance + 5
+      and Device.writes - writes <= allowance + 3 + 2 * saves
+    expect Device.syncs - syncs == 3 * saves
+    saves = 1
     left = max(left - allowance, 0)
     expect apiece.status().old_pages == left and (progress is :done) == (left == 0)
   }
