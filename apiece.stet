@@ -236,17 +236,19 @@ pub fn Store.begin_upgrade(edit self) fails Problem uses Device {
 }
 
 // Turns back. From then on, even after a relaunch, each page that's edited or swept gets the old
-// layout, and the last sweep clears the mark. It's safe to call at every launch.
+// layout, and the last sweep clears the mark. If the app has only read since the file was marked,
+// that's the first sweep. It's safe to call at every launch.
 pub fn Store.begin_reverse(edit self) fails Problem uses Device {
   claim if succeeds { @saved.stage is not :upgrading }
   claim @saved == Header { ..old @saved, stage: @saved.stage }
 
-  _ = @check_is_current()
+  stage = @check_is_current()
   if @saved.stage is not :upgrading { return @save_stage(@saved.stage) }
 
   // This asks the device, since a killed change can leave pages past the blocks that we know of.
   end = header.FileSize.of(blocks.count()) else fail :damaged(0)
-  @save_stage(:reversing(Unchecked { first: header.first_page, end }))
+  first: u32 = if stage is :unused { end } else { header.first_page }
+  @save_stage(:reversing(Unchecked { first, end }))
 }
 
 pub type Progress = more | done
@@ -276,6 +278,8 @@ pub fn Store.sweep(edit self, allowance: Size) -> Progress fails Problem uses De
     var draft = Draft(@saved)
     converted = convert.some_leaves(edit draft, root, allowance)
     @commit(draft, converted)
+  } else if allowance == 0 and scrub.was_skipped(@saved.stage) {
+    @save_stage(@saved.stage)
   } else {
     @save_stage(scrub.advance(@saved, allowance))
   }

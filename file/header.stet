@@ -37,7 +37,8 @@ const reversing_flag: u32 = 2
 pub type Stage = old_only | unused | upgrading | reversing(Unchecked)
 
 // The blocks `first..end` may still have a discarded new-style page. The end is the file's size
-// when the reversal began, which earlier versions of this package didn't save.
+// when the reversal began, which earlier versions of this package didn't save. After an unused
+// upgrade, `first` is that size too.
 pub data Unchecked { first: u32, end: FileSize? }
 
 // In blocks. A file that has a header isn't empty, so on the disk 0 stands for none.
@@ -72,7 +73,13 @@ pub fn Header.old_pages(self) -> u32 { @root?.old_pages else 0 }
 pub fn Header.new_pages(self) -> u32 { @root?.new_pages else 0 }
 
 // Whether it's known that no block has a new-style page, not even one that nothing counts.
-pub fn Header.is_clean(self) -> Bool { @new_pages() == 0 and @stage is :old_only | :unused }
+pub fn Header.is_clean(self) -> Bool {
+  @new_pages() == 0 and match @stage {
+    :old_only | :unused => true
+    :upgrading => false
+    :reversing(unchecked) => unchecked.end == unchecked.first
+  }
+}
 
 // The header that a Store goes by. It doesn't remember that an upgrade is unused, since a change
 // that fails, even another Store's, can end that and leave all the rest as it was.

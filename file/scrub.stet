@@ -62,6 +62,13 @@ pub fn advance(saved: Header, allowance: Size) -> Stage fails Problem {
   if reached == end { :old_only } else { :reversing(Unchecked { first: reached, end }) }
 }
 
+// Whether a reversal has been spared blocks to check, because its upgrade was unused.
+pub fn was_skipped(stage: Stage) -> Bool {
+  stage is :reversing(unchecked)
+    and unchecked.end == unchecked.first
+    and unchecked.first > first_page
+}
+
 spec fn is_found_new_style(wanted: u32) -> Bool {
   any Device.read(at, block) returned :done { at == wanted and block[0] == 'N' }
 }

@@ -8,10 +8,16 @@ import apiece/simulated { SimulatedDisk }
 fn is_new_style(block: Block) -> Bool { block[0] == 'N' }
 fn has_mark(header: Block) -> Bool { header[12] % 2 == 1 }
 pub fn is_unused(header: Block) -> Bool { header[12] == 1 and header.load_le32(16) == 1 }
+
+// Whether a launch from this header would clear the mark without looking at any block.
+fn skips_check(header: Block) -> Bool {
+  is_unused(header) or (header[12] == 3 and header.load_le32(16) == header.load_le32(4056))
+}
+
 fn is_intact(header: Block) -> Bool { header.load_le32(8) == crc.crc32c(0, header[12..]) }
 
 // A disk that checks at every write that it keeps the two rules about the mark, never has both a
-// new-style page and a header that calls the upgrade unused, and harms no block in use. Any write
+// new-style page and a header that says there is none, and harms no block in use. Any write
 // may become durable at once, so this covers every moment at which the power could fail.
 pub data Watchdog {
   disk: SimulatedDisk,
@@ -45,11 +51,11 @@ pub Watchdog is Device {
     if is_new_style(block) {
       for header in [u32(0), 1] {
         expect has_mark(@disk.durable(header)) and has_mark(@disk.blocks[header])
-        expect not is_unused(@disk.durable(header)) and not is_unused(@disk.blocks[header])
+        expect not skips_check(@disk.durable(header)) and not skips_check(@disk.blocks[header])
       }
     }
 
-    if at < 2 and (not has_mark(block) or is_unused(block)) {
+    if at < 2 and (not has_mark(block) or skips_check(block)) {
       for other, contents in @disk.blocks {
         expect not is_new_style(contents) and not is_new_style(@disk.durable(u32(other)))
       }
