@@ -237,6 +237,9 @@ test "records match a Map through a long life with frequent faults" {
 const rollout: List<Action> = [
   :edit_some(12, 1),
   :upgrade,
+  :reverse,
+  :sweep(1),
+  :upgrade,
   :edit_some(2, 2),
   :sweep(255),
   :reverse,

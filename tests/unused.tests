@@ -145,3 +145,50 @@ test "an earlier version's upgrade isn't unused, since it may have left a page t
   finish_sweep(edit store)
   expect Device.blocks.all(block => block[0] != 'N') and older_records() == messages_outside([])
 }
+
+type Quiet = look | upgrade | reverse | relaunch(Int) | damage_header(Bool)
+type QuietSteps = List<Quiet> where it.size <= 16
+
+test "one sweep is enough after any history that only reads" (steps: QuietSteps, extra: u8) {
+  var store = helpers.store_with(40)
+  records = records_of(store)
+  store.begin_upgrade()
+  for step in steps {
+    match step {
+      :look => {
+        expect store.get(records[7].0) == records[7].1 and records_of(store) == records
+        expect full_pass(edit store).is_empty() and apiece.status().needs_new_reader
+      }
+      :upgrade => store.begin_upgrade()
+      :reverse => store.begin_reverse()
+      :relaunch(seed) => {
+        Device.cut_power(seed)
+        store = apiece.open(:newer)
+      }
+      :damage_header(is_primary) => if Device.blocks[0] == Device.blocks[1] {
+        Device.damage(if is_primary { 0 } else { 1 }, 16)
+      }
+    }
+  }
+
+  store.begin_reverse()
+  expect apiece.open(:older) fails :needs_newer_release
+  expect store.sweep(1 + Int(extra)) is :done and older_records() == records
+}
+
+test "one sweep is enough even if a call that turns the rollout is killed" {
+  var store = helpers.store_with(40)
+  records = records_of(store)
+  Device.kill_after(each(0..15), :up_to(16))
+  {
+    store.begin_upgrade()
+    store.begin_reverse()
+    store.begin_upgrade()
+  } catch :disk_failed {}
+
+  expect Device.is_killed
+  Device.cut_power(each(0..8))
+  store = apiece.open(:newer)
+  store.begin_reverse()
+  expect store.sweep(1) is :done and older_records() == records
+}
