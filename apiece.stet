@@ -85,6 +85,9 @@ pub unique type Store {
 }
   claim @release is :newer or not @saved.is_marked()
 
+  // Only the disk knows whether an upgrade is unused.
+  claim @saved.stage is not :unused
+
   // Only begin_upgrade lets new-style pages be written.
   claim every pub method except [begin_upgrade] {
     if @saved.stage is :upgrading { old @saved.stage is :upgrading }
@@ -107,6 +110,13 @@ pub unique type Store {
     }
   }
 
+  // And only once both copies of the header say that the upgrade is used.
+  claim every pub method {
+    before Device.write(_, block) {
+      if block[0] == 'N' { was_used_in_both_copies(old @saved) }
+    }
+  }
+
   // A header without the mark reaches it only once the check for discarded pages has finished.
   claim every pub method {
     before Device.write(at, block) {
@@ -116,14 +126,16 @@ pub unique type Store {
     }
   }
 
-  // The check for discarded pages covers the whole file as the upgrade left it. Only the check
-  // itself moves it on, and only another upgrade starts it again.
+  // The check for discarded pages covers the whole file as the upgrade left it, unless that was
+  // unused. Only the check itself moves it on, and only another upgrade starts it again.
   claim every pub method {
     before Header.save(next) {
       next.stage == old @saved.stage
         or next.stage is :upgrading
         or (old @saved.stage is :upgrading and is_all_unchecked(next.stage))
         or was_scrubbed(old @saved, next.stage)
+        or (next.stage is :unused and (old @saved).is_clean())
+        or (next.is_marked() and is_still_unused(old @saved))
     }
   }
 
@@ -131,7 +143,7 @@ pub unique type Store {
   claim every pub method {
     if @saved != old @saved {
       (any Header.save(next) returned _ { next == @saved })
-        or any Header.settle(next) returned _ { next == @saved }
+        or any Header.settle(next) returned _ { next.as_used() == @saved }
     }
   }
 
@@ -169,13 +181,29 @@ spec fn was_scrubbed(saved: Header, stage: Stage) -> Bool {
 }
 
 spec fn was_found_on_disk(saved: Header) -> Bool {
-  (any Header.is_in_both(sought) returned true { sought == saved })
-    or any header.load() returned found { found == saved }
+  (any Header.is_in_both(sought) returned true { sought.as_used() == saved })
+    or any header.load() returned found { found.as_used() == saved }
+}
+
+// This call found the upgrade unused on the disk, and has written no new-style page.
+spec fn is_still_unused(saved: Header) -> Bool {
+  was_found_unused(saved) and every Device.write(_, block) returned _ { block[0] != 'N' }
+}
+
+spec fn was_found_unused(saved: Header) -> Bool {
+  (any Header.is_in_both(sought) returned true { sought == saved.as_unused() })
+    or any header.load() returned found { found == saved.as_unused() }
 }
 
 // The backup is written only once the primary is durable, so a header that's in both is durable.
 spec fn was_in_both_copies(saved: Header) -> Bool {
-  (any Header.is_in_both(sought) returned true { sought == saved })
+  (any Header.is_in_both(sought) returned true { sought.as_used() == saved })
+    or any Header.settle(settled) returned _ { settled.as_used() == saved }
+}
+
+// Finding both copies is enough only if they count a new-style page. Otherwise they're synced too.
+spec fn was_used_in_both_copies(saved: Header) -> Bool {
+  (saved.new_pages() > 0 and any Header.is_in_both(sought) returned true { sought == saved })
     or any Header.settle(settled) returned _ { settled == saved }
 }
 
@@ -188,7 +216,13 @@ spec fn is_durable_in_both_copies(saved: Header) -> Bool {
 
 // A launch could go back to this header if the write were cut short, or the write only mends it.
 spec fn is_backed_up(saved: Header, at: u32, block: Block) -> Bool {
-  was_in_both_copies(saved) or saved.is_written_by(at, block)
+  was_in_both_copies(saved) or is_mended_by(saved, at, block)
+}
+
+spec fn is_mended_by(saved: Header, at: u32, block: Block) -> Bool {
+  opaque
+  saved.is_written_by(at, block)
+    or (saved.may_be_unused() and saved.as_unused().is_written_by(at, block))
 }
 
 // Opens the device's file, or makes one in the old format if it's empty. It converts nothing.
@@ -199,8 +233,11 @@ pub fn open(release: Release) -> Store fails Problem uses Device {
 
   // A Store starts from a header that's durable in both copies.
   claim if succeeds {
-    any Header.settle(settled) returned _ { settled == result.saved }
+    any Header.settle(settled) returned _ { settled.as_used() == result.saved }
   }
+
+  // It saves only the header that it found, so an unused upgrade stays unused.
+  claim before Header.save(next) { last header.load returned found and next == found }
 
   claim if succeeds { was_found_on_disk(result.saved) }
 
@@ -225,6 +262,15 @@ pub fn Store.begin_upgrade(edit self) fails Problem uses Device {
 
   claim if succeeds { @saved == Header { ..old @saved, stage: :upgrading } }
 
+  // The upgrade is unused if the file had no new-style page, and calling this again keeps it so.
+  claim before Header.save(next) {
+    if (old @saved).is_clean() or was_found_unused(old @saved) { next.is_clean() }
+  }
+
+  // It touches no page, so the file's size makes no difference.
+  claim before Device.read(at, _) { at <= 1 }
+  claim before Device.write(at, _) { at <= 1 }
+
   if @release is :older { fail :needs_newer_release }
   _ = @check_is_current()
   if @saved.stage is :upgrading { return @save_stage(:upgrading) }
@@ -241,6 +287,15 @@ pub fn Store.begin_upgrade(edit self) fails Problem uses Device {
 pub fn Store.begin_reverse(edit self) fails Problem uses Device {
   claim if succeeds { @saved.stage is not :upgrading }
   claim @saved == Header { ..old @saved, stage: @saved.stage }
+
+  // An unused upgrade leaves nothing to convert or check, and calling this again keeps it so.
+  claim if succeeds and (was_found_unused(old @saved) or (old @saved).is_clean()) {
+    @saved.is_clean()
+  }
+
+  // It touches no page, so the file's size makes no difference.
+  claim before Device.read(at, _) { at <= 1 }
+  claim before Device.write(at, _) { at <= 1 }
 
   stage = @check_is_current()
   if @saved.stage is not :upgrading { return @save_stage(@saved.stage) }
@@ -263,6 +318,13 @@ pub fn Store.sweep(edit self, allowance: Size) -> Progress fails Problem uses De
   }
 
   claim if old @saved.is_marked() and not @saved.is_marked() { @saved.new_pages() == 0 }
+
+  // With nothing to convert or check, one sweep clears the mark, and touches no page.
+  claim before Device.read(at, _) { at <= 1 or not (old @saved).is_clean() }
+  claim before Device.write(at, _) { at <= 1 or not (old @saved).is_clean() }
+  claim if succeeds and allowance > 0 and (old @saved).is_clean() {
+    result is :done and @saved == Header { ..old @saved, stage: :old_only }
+  }
 
   // It either converts pages or checks blocks, and no more of them than its allowance.
   claim if succeeds { convert.leaves_read() + scrub.clean.calls.size <= allowance }
@@ -322,6 +384,12 @@ fn Store.change(edit self, changes: [Change]) fails Problem {
   claim before Device.write(_, _) { was_found_on_disk(old @saved) }
   claim before Device.write(at, block) { is_backed_up(old @saved, at, block) }
   claim if succeeds and not changes.is_empty() { is_durable_in_both_copies(@saved) }
+  claim before Device.write(_, block) {
+    if block[0] == 'N' { was_used_in_both_copies(old @saved) }
+  }
+
+  // No edit sets a reversal's check back.
+  claim @saved.stage == old @saved.stage
 
   // The tree that's saved is the one that these changes made from the last.
   claim if succeeds and not changes.is_empty() {
@@ -409,6 +477,8 @@ fn Store.check_is_current(self) -> Stage fails Problem {
   claim before Device.write(_, _) { was_found_on_disk(@saved) }
   claim before Device.write(at, block) { is_backed_up(@saved, at, block) }
   claim if succeeds { was_found_on_disk(@saved) and was_in_both_copies(@saved) }
+  claim if succeeds { (result is :unused) == was_found_unused(@saved) }
+  claim if succeeds and @saved.new_pages() > 0 { was_used_in_both_copies(@saved) }
 
   if @saved.may_be_unused() and @saved.as_unused().is_in_both() { return :unused }
   if @saved.is_in_both() { return @saved.stage }
@@ -453,12 +523,14 @@ fn Store.commit(edit self, take draft: Draft, root: Node?) fails Problem {
 // the header readable but not durable.
 fn Store.save_stage(edit self, stage: Stage) fails Problem {
   proved require @release is :newer or stage is :old_only
+  proved require stage is not :unused
 
   if stage == @saved.stage { blocks.sync() } else { @save(Header { ..@saved, stage }) }
 }
 
 fn Store.save(edit self, take next: Header) fails Problem {
   proved require @release is :newer or not next.is_marked()
+  proved require next.stage is not :unused
 
   @last_save_failed = true
   next.save() catch cause { fail problem.when_saving(cause) }

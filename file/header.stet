@@ -229,7 +229,7 @@ fn decode(block: Block, at: u32) -> Header fails Problem {
   claim never panics
   claim if block.load_le32(12) > 3 { fails :needs_newer_release }
   claim if succeeds { result.is_marked() == (block.load_le32(12) % 2 == 1) }
-  claim if succeeds and result.new_pages() > 0 { result.is_marked() }
+  claim if succeeds and result.new_pages() > 0 { result.stage is :upgrading | :reversing(_) }
   claim every written: Header {
     if written.is_sound() and written.is_laid_out_in(block) { succeeds and result == written }
   }
@@ -266,6 +266,7 @@ fn decode(block: Block, at: u32) -> Header fails Problem {
 // Reads the header, and writes nothing. A file that's yet to be made has an empty one.
 pub fn load() -> Header fails Problem {
   claim never uses Device.write
+  claim if succeeds and result.stage is :unused { result.new_pages() == 0 }
 
   // It returns what an intact copy says, and goes to the backup only if the primary isn't intact.
   claim if succeeds {
