@@ -163,6 +163,14 @@ pub unique type Store {
     before Device.write(at, block) { is_backed_up(old @saved, at, block) }
   }
 
+  // After a failed save, reading both copies isn't enough. They're synced before any page is
+  // written, so that no power cut can bring back a header whose pages have been used again.
+  claim every pub method {
+    before Device.write(at, _) {
+      at <= 1 or not old @last_save_failed or was_settled(old @saved)
+    }
+  }
+
 // A write that this stage allows, or of a header that neither adds the mark nor clears it.
 spec fn keeps_mark(stage: Stage, at: u32, block: Block) -> Bool {
   stage.allows(at, block)
@@ -197,8 +205,11 @@ spec fn was_found_unused(saved: Header) -> Bool {
 
 // The backup is written only once the primary is durable, so a header that's in both is durable.
 spec fn was_in_both_copies(saved: Header) -> Bool {
-  (any Header.is_in_both(sought) returned true { sought.as_used() == saved })
-    or any Header.settle(settled) returned _ { settled.as_used() == saved }
+  (any Header.is_in_both(sought) returned true { sought.as_used() == saved }) or was_settled(saved)
+}
+
+spec fn was_settled(saved: Header) -> Bool {
+  any Header.settle(settled) returned _ { settled.as_used() == saved }
 }
 
 // Finding both copies is enough only if they count a new-style page. Otherwise they're synced too.

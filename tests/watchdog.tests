@@ -14,7 +14,7 @@ fn skips_check(header: Block) -> Bool {
   is_unused(header) or (header[12] == 3 and header.load_le32(16) == header.load_le32(4056))
 }
 
-fn is_intact(header: Block) -> Bool { header.load_le32(8) == crc.crc32c(0, header[12..]) }
+pub fn is_intact(header: Block) -> Bool { header.load_le32(8) == crc.crc32c(0, header[12..]) }
 
 // A disk that checks at every write that it keeps the two rules about the mark, never has both a
 // new-style page and a header that says there is none, and harms no block in use. Any write
@@ -29,6 +29,9 @@ pub data Watchdog {
 
   // This is worked out again after a sync, or a write of a header.
   needed: Set<u32>? = none,
+
+  // Every header that a save has set out to write, whether or not it succeeded.
+  headers: List<Block> = [],
 }
 
 pub Watchdog is Device {
@@ -63,8 +66,9 @@ pub Watchdog is Device {
 
     if at < 2 {
       @needed = none
+      @headers.push_unique(block)
     } else {
-      if @needed is none { @needed = needed_by_a_launch(@disk) }
+      if @needed is none { @needed = needed_by_a_launch(@disk, @headers) }
       expect @needed is some(needed) and not needed.has(at)
     }
 
@@ -79,11 +83,21 @@ pub Watchdog is Device {
   }
 }
 
-// The blocks that the next launch may use, whether the unsynced writes are kept or lost.
-fn needed_by_a_launch(disk: SimulatedDisk) -> Set<u32> {
+// The blocks that the next launch may use, whether the unsynced writes are kept, lost or torn.
+fn needed_by_a_launch(disk: SimulatedDisk, headers: [Block]) -> Set<u32> {
   var needed = Set<u32>()
   for (primary, backup) in [(disk.blocks[0], disk.blocks[1]), (disk.durable(0), disk.durable(1))] {
     needed.extend(in_use(disk.blocks, if is_intact(primary) { primary } else { backup }))
+  }
+
+  for at in [u32(0), 1] {
+    (before, after) = (disk.durable(at), disk.blocks[at])
+    if before == after { continue }
+    for header in headers {
+      if every i, byte in header { byte == before[i] or byte == after[i] } {
+        needed.extend(in_use(disk.blocks, header))
+      }
+    }
   }
 
   needed
