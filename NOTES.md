@@ -31,6 +31,8 @@ None.
 15. If I've only read since my file was marked, one sweep ends its reversal, and the older release then
     reads every one of my records. That leaves out files that an earlier version of the package marked.
 16. Marking that file and withdrawing the mark take the same work for any size of file.
+17. Failed calls, power cuts and a damaged header never leave me a file that opens without its records,
+    if I use one Store at a time.
 
 ## Other rules
 - A record is a key and a value, both bytes, kept in key order.
@@ -40,6 +42,7 @@ None.
 - A removal or a reversal needs free blocks, so it may fail with `:disk_full`, changing nothing.
 - A discard, a sweep, `begin_upgrade` or `begin_reverse` with nothing to save still syncs once. An
   empty batch isn't an edit, and doesn't touch the disk.
+- After a Store has failed to save or mend the header, its next call that may write syncs once more.
 - A new file is in the old format, whichever release makes it.
 - An upgrade may begin again during or after a reversal. A finished upgrade can still be reversed.
 - An upgrade is unused until, before `begin_reverse`, an edit, a sweep or a discard sets out to change

@@ -77,7 +77,7 @@ pub unique type Store {
   saved: Header,
   cache: BranchCache = BranchCache(),
 
-  // If so, the disk may have a later header than `saved`.
+  // If so, the disk may have a later header than `saved`, or a power cut may bring one back.
   last_save_failed: Bool = false,
 
   // Where the next `check` begins.
@@ -394,6 +394,10 @@ fn Store.change(edit self, changes: [Change]) fails Problem {
   claim before Device.write(at, block) { keeps_mark(old @saved.stage, at, block) }
   claim before Device.write(_, _) { was_found_on_disk(old @saved) }
   claim before Device.write(at, block) { is_backed_up(old @saved, at, block) }
+  claim before Device.write(at, _) {
+    at <= 1 or not old @last_save_failed or was_settled(old @saved)
+  }
+
   claim if succeeds and not changes.is_empty() { is_durable_in_both_copies(@saved) }
   claim before Device.write(_, block) {
     if block[0] == 'N' { was_used_in_both_copies(old @saved) }
@@ -483,22 +487,31 @@ fn Store.use_upgrade(self) fails Problem {
 // The disk has another header if a save failed partway but took effect, or if a second Store has
 // written. A write that went by ours could then overwrite live pages, or miss a change of the mark.
 // This returns the stage on the disk, which is ours unless the upgrade is unused.
-fn Store.check_is_current(self) -> Stage fails Problem {
-  claim before Device.write(at, block) { keeps_mark(@saved.stage, at, block) }
-  claim before Device.write(_, _) { was_found_on_disk(@saved) }
-  claim before Device.write(at, block) { is_backed_up(@saved, at, block) }
+fn Store.check_is_current(edit self) -> Stage fails Problem {
+  claim @saved == old @saved and @release == old @release and @place == old @place
+  claim before Device.write(at, block) { at <= 1 and keeps_mark(old @saved.stage, at, block) }
+  claim before Device.write(_, _) { was_found_on_disk(old @saved) }
+  claim before Device.write(at, block) { is_backed_up(old @saved, at, block) }
   claim if succeeds { was_found_on_disk(@saved) and was_in_both_copies(@saved) }
+  claim if succeeds and old @last_save_failed { was_settled(@saved) }
   claim if succeeds { (result is :unused) == was_found_unused(@saved) }
   claim if succeeds and @saved.new_pages() > 0 { was_used_in_both_copies(@saved) }
 
-  if @saved.may_be_unused() and @saved.as_unused().is_in_both() { return :unused }
-  if @saved.is_in_both() { return @saved.stage }
+  // What a read shows is known to be durable only if no save has failed.
+  if not @last_save_failed {
+    if @saved.may_be_unused() and @saved.as_unused().is_in_both() { return :unused }
+    if @saved.is_in_both() { return @saved.stage }
+  }
+
   found = header.load()
   if found.as_used() != @saved { fail :must_reopen }
 
-  // One copy is damaged, or holds part of a failed save. Unless it's mended now, a torn save could
-  // leave no good copy, or supply the rest of the failed one after its blocks have been used again.
+  // One copy may be damaged, or hold part of a failed save, even if only beneath a write that isn't
+  // synced. Unless it's mended now, a torn write could leave no good copy, or supply the rest of
+  // the failed one after its blocks have been used again.
+  @last_save_failed = true
   found.settle()
+  @last_save_failed = false
   found.stage
 }
 

@@ -118,3 +118,14 @@ test "a file that opens has its records, after any failed calls and damaged head
     app.check_power_cut(rng.below(1 << 30))
   }
 }
+
+test "a put makes an extra sync only if the one before it failed to save" {
+  var store = save_messages(:newer, 100)
+  Device.fail_once_after(6)
+  expect store.put(message(5), body(-1)) fails :disk_failed
+  for expected_syncs in [4, 3, 3] {
+    (writes, syncs) = (Device.writes, Device.syncs)
+    store.put(message(5), body(-2))
+    expect Device.writes - writes == 4 and Device.syncs - syncs == expected_syncs
+  }
+}
