@@ -1,8 +1,9 @@
 // Values that end with their own CRC-32C. All those of one size have the same effect on the
 // CRC-32C of a block that holds them.
 
-import apiece { Store }
+import apiece { Batch, Store }
 import crc
+import random
 import apiece/device { Device }
 import apiece/simulated { SimulatedDisk }
 import ./helpers { Records, records_of }
@@ -48,4 +49,87 @@ test "a store that's out of date doesn't overwrite a newer value, or pass a chec
   expect first.put("balance", balance(111, size)) fails :must_reopen
   first = apiece.open(:newer)
   expect first.get("balance") == balance(130, size)
+}
+
+// A file in either layout. If it's crowded, its page has room for one more value of 999 bytes, or
+// of 981 in the new layout.
+fn some_file(is_crowded: Bool) -> SimulatedDisk {
+  var disk = SimulatedDisk()
+  with Device = edit disk {
+    var store = first_store()
+    if is_crowded {
+      for key in ["a", "b", "c"] { store.put(key, "x".repeat(1023)) }
+    }
+  }
+
+  disk
+}
+
+// One Store saves a few batches. Others then save more, and half of those fail at some step.
+fn outdate(take disk: SimulatedDisk, seed: Int, batch_for: fn(u8) -> Batch) {
+  var rng = random.new(seed), first = with Device = edit disk { apiece.open(:newer) }
+  older = with Device = edit disk {
+    for n in 0..u8(1 + rng.below(3)) { first.apply(batch_for(n)) }
+    records_of(first)
+  }
+
+  for n in 3..u8(9) {
+    var other = with Device = edit disk { apiece.open(:newer) }
+    if rng.chance(0.5) { disk.fail_once_after(rng.below(14)) }
+    with Device = edit disk {
+      other.apply(batch_for(n)) catch :disk_failed {}
+    }
+
+    disk.restart()
+    with Device = edit disk { expect_not_fooled(edit first, older) }
+  }
+}
+
+fn expect_not_fooled(edit store: Store, older: Records) {
+  for (key, value) in older {
+    expect (store.get(key) catch :must_reopen { value }) == value
+  }
+
+  expect (records_of(store) catch :must_reopen { older }) == older
+  if records_of(apiece.open(:newer)) != older {
+    expect store.check(8) fails :must_reopen
+    expect store.put("late", "") fails :must_reopen
+  }
+}
+
+fn batch_of(key: [u8], value: [u8]) -> Batch {
+  var batch = Batch()
+  batch.put(key, value)
+  batch
+}
+
+// Around each size at which a value fills a crowded page, leaves it, or fills a block of its own.
+const sizes = [(5, 8), (976, 983), (994, 1001), (1022, 1026), (4082, 4090), (8167, 8174)].flat_map(
+  ((first, end)) => List.filled_by(end - first, i => first + i)
+)
+
+test "a sealed value of any size fools no store that's out of date" (seed: Int) {
+  set_time_limit(120s)
+  disk = some_file(is_crowded: each(false, true))
+  size = sizes[each(0..sizes.size)]
+  outdate(disk, seed, n => batch_of("d", sealed(List.filled(size - 5, u8(0)) + [n])))
+}
+
+type Padding = Int where 0 <= it <= 5000
+
+test "a partly sealed value fools no store" (before: Padding, after: Padding, seed: Int) {
+  disk = some_file(is_crowded: false)
+  (head, tail) = ("h".repeat(before), "t".repeat(after))
+  outdate(disk, seed, n => batch_of("d", concat([head, sealed([n]), tail])))
+}
+
+test "sealed keys fool no store" (seed: Int) {
+  disk = some_file(is_crowded: true)
+  value = "x".repeat(each(0, 994, 995))
+  outdate(disk, seed, n => {
+    var batch = Batch()
+    for earlier in 0..n { batch.remove(sealed([earlier + 'd'])) }
+    batch.put(sealed([n + 'd']), value)
+    batch
+  })
 }
