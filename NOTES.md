@@ -33,6 +33,8 @@ None.
 16. Marking that file and withdrawing the mark take the same work for any size of file.
 17. Failed calls, power cuts and a damaged header never leave me a file that opens without its records,
     if I use one Store at a time.
+18. A value that ends with its own checksum never makes a Store give me what wasn't saved, or overwrite
+    a change that it hasn't seen. README.md gives the limits.
 
 ## Other rules
 - A record is a key and a value, both bytes, kept in key order.

@@ -2,7 +2,7 @@
 //
 //    0  tag, and a spare byte
 //    2  u16 size of the payload
-//    4  link to the next block
+//    4  link to the next block. The last has a u32 0 instead, and a u32 stamp (format/stamp.stet).
 //   12  payload
 
 import ../device { Block, block_size }
@@ -19,11 +19,11 @@ spec fn holds(block: Block, payload: [u8], next: Link?) -> Bool {
   opaque
   block[0] == tag
     and block.load_le16(2) == payload.size
-    and blocks.holds_link(block, 4, next)
+    and (if next is none { block.load_le32(4) == 0 } else { blocks.holds_link(block, 4, next) })
     and appears_at(block, payload, payload_start)
 }
 
-pub fn encode(payload: [u8], next: Link?) -> Block {
+pub fn encode(payload: [u8], next: Link?, stamp: u32 = 0) -> Block {
   require payload.size <= max_payload
 
   // Whatever its payload, it can't be mistaken for a new-style page.
@@ -32,7 +32,7 @@ pub fn encode(payload: [u8], next: Link?) -> Block {
 
   var block: Block = [0; block_size]
   block.store_le16(2, u16(payload.size))
-  blocks.store_link(edit block, 4, next)
+  if next is none { block.store_le32(8, stamp) } else { blocks.store_link(edit block, 4, next) }
   block[payload_start..payload_start + payload.size].copy_from(payload)
   block[0] = tag
   block

@@ -1,6 +1,6 @@
 // The old layout. Rows lie end to end, so a search has to step through them.
 //
-//   0  tag, and a spare byte
+//   0  tag, and a spare byte, which a leaf's stamp uses
 //   2  u16 count
 //   4  for each row: u16 key size, u16 cell size, key, cell
 

@@ -4,6 +4,7 @@ import ../device { Block, block_size }
 import ./packed
 import ./rows { Malformed, Row, Rows, max_cell_size, max_key_size }
 import ./slotted
+import ./stamp
 
 // A page's first byte is its tag. Branches are packed in every release, and never need converting.
 pub table Kind | tag: u8 {
@@ -54,6 +55,14 @@ pub fn encode(kind: Kind, source: Rows, portion: Portion) -> Block {
 
   var block: Block = [0; block_size]
   block[0] = kind.tag
+
+  // A stamp goes in the spare byte and the last four, where the rows overwrite any that they need.
+  if kind is not :branch {
+    bits = stamp.of(source.bytes_of(portion.first, portion.end))
+    block[1] = u8.wrap(bits >> 32)
+    block.store_le32(block_size - stamp.size, u32.wrap(bits))
+  }
+
   match kind {
     :branch | :old_leaf => packed.encode(source, portion.first, portion.end, edit block)
     :new_leaf => slotted.encode(source, portion.first, portion.end, portion.prefix_size, edit block)
@@ -132,7 +141,8 @@ pub fn split(kind: Kind, source: Rows) -> List<Portion> {
   portions
 }
 
-// Takes one row, and then as many more as keep the page within `room` bytes.
+// Takes one row, and then as many more as keep the page within `room` bytes. A leaf that has a
+// sealed key or value also keeps room for all of its stamp.
 fn longest_portion(kind: Kind, source: Rows, first: Int, room: Int) -> Portion {
   spec items = source.items()
 
@@ -159,8 +169,20 @@ fn longest_portion(kind: Kind, source: Rows, first: Int, room: Int) -> Portion {
     }
 
     if page_bytes > room and count > 1 { break }
+    crowds_stamp = kind is not :branch and page_bytes > block_size - stamp.size
+    if crowds_stamp and count > 1 and has_sealed_row(source, first, row + 1) { break }
     portion = Portion { first, end: row + 1, prefix_size: prefix.size, page_bytes }
   }
 
   portion
+}
+
+// A value that's in a leaf comes after its cell's tag.
+fn has_sealed_row(leaf: Rows, first: Int, end: Int) -> Bool {
+  proved require 0 <= first <= end <= leaf.count()
+
+  any row in first..end {
+    cell = leaf.cell(row)
+    stamp.is_sealed(leaf.key(row)) or (not cell.is_empty() and stamp.is_sealed(cell[1..]))
+  }
 }

@@ -1,3 +1,4 @@
+import crc
 import ./rows { max_cell_size, max_key_size }
 
 // Few stems, so that keys often share a prefix, and sizes that reach the limits.
@@ -43,10 +44,12 @@ test "the layouts' bytes are as documented" {
   var source = Rows()
   source.push("ka", "1")
   source.push("kb", "22")
+  bits = crc.crc64(0, "ka1kb22").le_bytes()
+  for kind in [Kind.old_leaf, :new_leaf] { expect pages_of(kind, source)[0].ends_with(bits[..4]) }
   expect pages_of(:old_leaf, source)[0]
-    .starts_with(['O', 0, 2, 0, 2, 0, 1, 0, 'k', 'a', '1', 2, 0, 2, 0, 'k', 'b', '2', '2', 0])
-  slots: List<u8> = ['N', 0, 2, 0, 23, 0, 0, 0, 0, 'a', 24, 0, 25, 0, 0, 0, 0, 'b', 26, 0, 28, 0]
-  expect pages_of(:new_leaf, source)[0].starts_with(concat([slots, "ka1b22"]))
+    .starts_with(['O', bits[4], 2, 0, 2, 0, 1, 0, 'k', 'a', '1', 2, 0, 2, 0, 'k', 'b', '2', '2', 0])
+  slots: List<u8> = [2, 0, 23, 0, 0, 0, 0, 'a', 24, 0, 25, 0, 0, 0, 0, 'b', 26, 0, 28, 0]
+  expect pages_of(:new_leaf, source)[0].starts_with(concat([['N', bits[4]], slots, "ka1b22"]))
 }
 
 test "an old page that's exactly full splits evenly when it's upgraded" {

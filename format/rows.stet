@@ -9,6 +9,9 @@ pub const max_cell_size = 1024
 // They share one buffer, so that a row needs no allocation of its own.
 pub type Rows { bytes: List<u8> = [], spans: List<Span> = [] }
   claim every span in @spans { span.end <= @bytes.size }
+  claim every j, span in @spans {
+    every i in 0..j { @spans[i].start <= span.start }
+  }
 
 type Span { start: Size, key_end: Size, end: Size }
   claim 0 <= @key_end - @start <= max_key_size, 0 <= @end - @key_end <= max_cell_size
@@ -82,6 +85,14 @@ pub fn Rows.cell(self, row: Int) -> [u8] {
   claim 0 <= row < @count() and result == @items()[row].cell
 
   @bytes[@spans[row].key_end..@spans[row].end]
+}
+
+// The keys and cells of the rows `first..end`, end to end.
+pub fn Rows.bytes_of(self, first: Int, end: Int) -> [u8] {
+  proved require 0 <= first < end <= @count()
+  claim never panics
+
+  @bytes[@spans[first].start..@spans[end - 1].end]
 }
 
 // Adds a row whose key is `prefix` and then `key`.

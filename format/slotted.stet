@@ -2,7 +2,7 @@
 // share is stored once. A row has more overhead than in the old layout, but may have a shorter key,
 // so converting in either direction can overflow a page.
 //
-//   0  tag, and a spare byte
+//   0  tag, and a spare byte, which the stamp uses
 //   2  u16 count
 //   4  u16 end of the prefix
 //   6  for each row, a slot: u32 hint, u16 end of its suffix, u16 end of its cell

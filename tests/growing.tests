@@ -4,6 +4,7 @@ import apiece { Batch, Store }
 import crc
 import apiece/device { Device }
 import apiece/simulated { SimulatedDisk }
+import ./earlier { Unstamped }
 import ./helpers { finish_sweep, records_of }
 
 with Device = SimulatedDisk()
@@ -77,10 +78,15 @@ fn erase_saved_end() {
 }
 
 test "a reversal that an earlier version of the package began ends too" {
-  var store = upgrading_messages()
-  finish_sweep(edit store)
-  store.begin_reverse()
-  for _ in 0..12 { expect store.sweep(8) is :more }
+  var unstamped = Unstamped {}
+  var store = with Device = edit unstamped { upgrading_messages() }
+  with Device = edit unstamped {
+    finish_sweep(edit store)
+    store.begin_reverse()
+    for _ in 0..12 { expect store.sweep(8) is :more }
+  }
+
+  unstamped.install()
   erase_saved_end()
 
   // This is the checksum of the file that the earlier version really wrote.

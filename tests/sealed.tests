@@ -6,6 +6,7 @@ import crc
 import random
 import apiece/device { Device }
 import apiece/simulated { SimulatedDisk }
+import ./earlier { Unstamped }
 import ./helpers { Records, records_of }
 
 with Device = SimulatedDisk()
@@ -108,11 +109,10 @@ const sizes = [(5, 8), (976, 983), (994, 1001), (1022, 1026), (4082, 4090), (816
   ((first, end)) => List.filled_by(end - first, i => first + i)
 )
 
-test "a sealed value of any size fools no store that's out of date" (seed: Int) {
-  set_time_limit(120s)
+test "a sealed value of any size fools no store that's out of date" {
   disk = some_file(is_crowded: each(false, true))
   size = sizes[each(0..sizes.size)]
-  outdate(disk, seed, n => batch_of("d", sealed(List.filled(size - 5, u8(0)) + [n])))
+  outdate(disk, each(0..8), n => batch_of("d", sealed(List.filled(size - 5, u8(0)) + [n])))
 }
 
 type Padding = Int where 0 <= it <= 5000
@@ -132,4 +132,43 @@ test "sealed keys fool no store" (seed: Int) {
     batch.put(sealed([n + 'd']), value)
     batch
   })
+}
+
+test "an earlier version's sealed value isn't mistaken for one that this version wrote" {
+  size = each(7, 2000, 4084)
+  var unstamped = Unstamped {}
+  with Device = edit unstamped {
+    var store = first_store()
+    for amount in [100, 110] { store.put("balance", balance(amount, size)) }
+  }
+
+  unstamped.install()
+  var first = apiece.open(:newer), second = apiece.open(:newer)
+  older = records_of(first)
+  expect first.get("balance") == balance(110, size)
+  for amount in [120, 130] {
+    second.put("balance", balance(amount, size))
+    expect_not_fooled(edit first, older)
+  }
+}
+
+test "a page of sealed values that's intact but out of date is damage" {
+  var store = first_store()
+  store.put("balance", sealed("1"))
+  outdated = Device.blocks[2]
+  for amount in ["2", "3"] { store.put("balance", sealed(amount)) }
+  expect Device.write(2, outdated) is :done
+  expect store.get("balance") fails :damaged(2)
+}
+
+test "only a page that has a sealed value gives up its last bytes to the stamp" {
+  var disk = some_file(is_crowded: true)
+  with Device = edit disk {
+    var store = apiece.open(:newer)
+    room = if apiece.status().needs_new_reader { 981 } else { 999 }
+    (value, pages) =
+      each((copy "x".repeat(room).bytes, 1), (balance(1, room - 4), 1), (balance(1, room - 3), 2))
+    store.put("d", value)
+    expect apiece.status().old_pages + apiece.status().new_pages == pages
+  }
 }

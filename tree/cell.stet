@@ -7,6 +7,7 @@ import ../file/chain
 import ../file/draft { Draft }
 import ../file/problem { Problem }
 import ../format/rows { max_cell_size }
+import ../format/stamp
 
 const inline_tag: u8 = 0
 const chained_tag: u8 = 1
@@ -20,10 +21,12 @@ pub fn store(edit draft: Draft, value: [u8], edit cell: List<u8>) fails Problem 
     return
   }
 
-  // A link has its block's checksum, so a chain is written from its end.
+  // A link has its block's checksum, so a chain is written from its end. The stamp that's there
+  // changes every link before it.
+  own_stamp = u32.wrap(stamp.of(value))
   var next: Link? = none
   for piece in reverse 0..value.size.ceil_div(chain.max_payload) {
-    next = draft.write(chain.encode(value.chunk_up_to(piece, chain.max_payload), next))
+    next = draft.write(chain.encode(value.chunk_up_to(piece, chain.max_payload), next, own_stamp))
   }
 
   cell.push(chained_tag)
