@@ -1,4 +1,5 @@
-// A disk in memory that can fill up, fail a call, kill its app at a chosen moment, and lose power.
+// A disk in memory that can fill up, fail a call, lose a block, kill its app at a chosen moment,
+// and lose power.
 
 pub module
 
@@ -19,6 +20,12 @@ pub type SimulatedDisk {
   // For each block that was written since the last sync, what it held before each of those writes.
   // The first is its durable contents.
   earlier: Map<u32, List<Block>> = Map(),
+
+  // The blocks that can't be read. `blocks` still shows what they held.
+  pub readonly lost: Set<u32> = Set(),
+
+  // Those that were lost, and have been written since the last sync.
+  rewritten: Set<u32> = Set(),
 
   // The file's size at the last sync. A power cut may take back any growth since.
   durable_size: Size = 0,
@@ -51,8 +58,9 @@ pub SimulatedDisk is Device {
   fn read(edit self, at: u32, edit into: Block) -> Device.read {
     if @is_killed or @fails_this_call() { return :failed }
     if at >= @blocks.size { return :past_the_end }
-    into = @blocks[at]
     @reads += 1
+    if @lost.has(at) { return :lost }
+    into = @blocks[at]
     :done
   }
 
@@ -83,10 +91,12 @@ fn SimulatedDisk.store(edit self, at: u32, block: Block, landing: Landing) {
   @blocks.grow_to(Int(at) + 1, blank)
   @earlier.get_or_insert(at, []).push(@blocks[at])
   land(edit @blocks[at], block, landing)
+  if landing is :whole and @lost.swap_remove(at) { @rewritten.add(at) }
 }
 
 fn SimulatedDisk.make_durable(edit self) {
   @earlier = Map()
+  @rewritten = Set()
   @durable_size = @blocks.size
 }
 
@@ -126,18 +136,22 @@ pub fn SimulatedDisk.restart(edit self) {
 }
 
 // Restarts after a power cut. The seed chooses whether each unsynced write is kept, lost or torn,
-// and how much of the file's unsynced growth is left.
+// and how much of the file's unsynced growth is left. A lost block whose write isn't kept is lost
+// again.
 pub fn SimulatedDisk.cut_power(edit self, seed: Int) {
   var rng = random.new(seed)
   for at, versions in @earlier {
     var survivor = versions[0]
     for written in versions[1..] { land(edit survivor, written, random_landing(edit rng)) }
     land(edit survivor, @blocks[at], random_landing(edit rng))
+    if @rewritten.has(at) and survivor != @blocks[at] { @lost.add(at) }
     @blocks[at] = survivor
   }
 
   if rng.chance(0.5) {
     @blocks.truncate(@durable_size + rng.below(@blocks.size - @durable_size + 1))
+    size = @blocks.size
+    @lost.retain(at => at < size)
   }
 
   @make_durable()
@@ -184,4 +198,11 @@ pub fn SimulatedDisk.damage(edit self, at: u32, offset: Size) {
   require at < @blocks.size, offset < block_size
 
   @blocks[at][offset] ^= 0xff
+}
+
+// Has every read of a block say `:lost`, until the whole block is written again.
+pub fn SimulatedDisk.lose(edit self, at: u32) {
+  require at < @blocks.size
+
+  @lost.add(at)
 }

@@ -141,3 +141,38 @@ test "two planned faults each leave what they would alone" (landings: [Landing; 
     expect together.get(write) == after_two_writes(alone).get(write)
   }
 }
+
+fn is_lost(take disk: SimulatedDisk) -> Bool {
+  var block = filled(0)
+  with Device = edit disk { Device.read(0, edit block) is :lost }
+}
+
+test "a lost block can't be read until all of it is written" {
+  var disk = half_saved()
+  disk.lose(0)
+  disk.cut_power(each(0..4))
+  disk.fail_once_after(0, :up_to(10))
+  with Device = edit disk { expect Device.write(0, filled(3)) is :failed }
+  expect is_lost(disk)
+  with Device = edit disk { expect Device.write(0, filled(3)) is :done }
+  expect not is_lost(disk) and disk.blocks[0] == filled(3)
+}
+
+test "a power cut may lose a block again, unless its write was synced" {
+  is_synced = each(false, true)
+  var ends = Set<Bool>()
+  for seed in 0..40 {
+    var disk = half_saved()
+    disk.lose(0)
+    with Device = edit disk {
+      expect Device.write(0, filled(3)) is :done
+      if is_synced { expect Device.sync() is :done }
+    }
+
+    disk.cut_power(seed)
+    expect is_lost(disk) or disk.blocks[0] == filled(3)
+    ends.add(is_lost(disk))
+  }
+
+  expect ends.has(false) and ends.has(true) == not is_synced
+}

@@ -43,7 +43,7 @@ pub fn read_unchecked(at: u32) -> Block fails Problem {
   match Device.read(at, edit block) {
     :done => block
     :past_the_end => fail :damaged(at)
-    :failed | :timed_out | :canceled | :malformed => fail :disk_failed
+    :lost | :failed | :timed_out | :canceled | :malformed => fail :disk_failed
   }
 }
 
