@@ -111,8 +111,10 @@ test "a file that opens has its records, after any failed calls and damaged head
 
     // With no good header, there would be nothing left to try.
     victim = u32(rng.below(2))
-    if rng.chance(0.5) and watchdog.is_intact(app.dog.disk.blocks[1 - victim]) {
-      app.dog.disk.damage(victim, [8, 28, 3000][rng.below(3)])
+    edit disk = app.dog.disk
+    if watchdog.is_intact(disk.blocks[1 - victim]) and not disk.lost.has(1 - victim) {
+      if rng.chance(0.5) { disk.damage(victim, [8, 28, 3000][rng.below(3)]) }
+      if rng.chance(0.1) { disk.lose(victim) }
     }
 
     app.check_power_cut(rng.below(1 << 30))

@@ -1,12 +1,13 @@
 // A block that can't be read until it's written again, as with a bad sector.
 
-import apiece
+import apiece { Release, Store }
 import apiece/device { Device }
 import apiece/simulated { SimulatedDisk }
 import ./helpers { records_of }
 import ./messages {
   full_pass, losses, lost_messages, message, messages_outside, page_of, path_to, save_messages,
 }
+import ./watchdog
 
 with Device = SimulatedDisk()
 
@@ -71,4 +72,82 @@ test "a reversal ends though a free block is lost" {
   var sweeps = 1
   while store.sweep(8) is :more { sweeps += 1 }
   expect sweeps <= 11 and records_of(apiece.open(:older)) == messages_outside([])
+}
+
+type Call =
+  | launch(Release)
+  | get(u8)
+  | scan
+  | put(u8, u16)
+  | remove_photo
+  | upgrade
+  | reverse
+  | sweep(u8)
+  | recover
+
+type Calls = List<Call> where it.size <= 10
+
+// All that the app learns from a call.
+type Answer =
+  | value(List<u8>?)
+  | records(helpers.Records)
+  | progress(apiece.Progress)
+  | discards(List<(apiece.Loss, Bool)>)
+  | status(apiece.Status)
+  | problem(apiece.Problem)
+
+fn answer_to(call: Call, edit store: Store) -> Answer {
+  match call {
+    :launch(release) => store = apiece.open(release)
+    :get(n) => return :value(store.get(message(n)))
+    :scan => return :records(records_of(store))
+    :put(n, size) => store.put(message(n), "y".repeat(size))
+    :remove_photo => store.remove("photo")
+    :upgrade => store.begin_upgrade()
+    :reverse => store.begin_reverse()
+    :sweep(allowance) => return :progress(store.sweep(4 * Int(allowance)))
+    :recover => {
+      findings = full_pass(edit store)
+      return :discards(findings.map(found => (found.loss, store.discard(found))))
+    }
+  }
+
+  :status(apiece.status())
+}
+
+// Both layouts, a large value, a chain of free blocks, and a new-style page that's been replaced.
+fn varied_file() -> SimulatedDisk {
+  var disk = SimulatedDisk()
+  with Device = edit disk {
+    var store = save_messages(:newer, 100)
+    store.begin_upgrade()
+    for (key, size) in [("photo", 9000), ("video", 500 * 4084)] { store.put(key, "x".repeat(size)) }
+    store.remove("video")
+  }
+
+  disk
+}
+
+// Harms a block of an open file, makes the calls, and then recovers and withdraws the rollout.
+fn answers(take disk: SimulatedDisk, at: u32, is_lost: Bool, calls: [Call]) -> List<Answer> {
+  var store = with Device = edit disk { apiece.open(:newer) }
+  if is_lost { disk.lose(at) } else { disk.damage(at, 99) }
+  ending: List<Call> = [:recover, :reverse, :sweep(255), :sweep(255), :launch(:older), :scan]
+  given = with Device = edit disk {
+    (calls + ending).map(call => answer_to(call, edit store) catch problem { :problem(problem) })
+  }
+
+  expect not disk.blocks.any(block => block[0] == 'N')
+  given
+}
+
+test "any block that's lost costs just what damage to it would" (calls: Calls, choice: u8) {
+  set_time_limit(120s)
+  disk = varied_file()
+  in_use = watchdog.in_use(disk.blocks, disk.blocks[0])
+  free = disk.blocks[0][56..56 + 4 * disk.blocks[0].load_le32(52)].load_le32s(at => at)
+  expect free.any(at => disk.blocks[at][0] == 'N') and disk.blocks[0].load_le32(44) != 0
+  victims = [u32(0), 1, 100] + in_use + free
+  at = victims[choice % victims.size]
+  expect answers(disk, at, is_lost: true, calls) == answers(disk, at, is_lost: false, calls)
 }
