@@ -35,6 +35,8 @@ None.
     if I use one Store at a time.
 18. A value that ends with its own checksum never makes a Store give me what wasn't saved, or overwrite
     a change that it hasn't seen. README.md gives the limits.
+19. One lost block costs me no more than damage to that block would. An ordinary failed read never
+    costs a record.
 
 ## Other rules
 - A record is a key and a value, both bytes, kept in key order.
@@ -77,6 +79,8 @@ None.
 - A reversal knows a discarded new-style page by its first byte. So it also erases a block in use
   that damage has given that byte. Reading it reports damage, before and after. It doesn't go back
   for a block that gets that byte after it was checked, which does the older release no harm.
+- A reversal erases each lost block that it checks, since that may have been a new-style page.
+- A file with no good copy of the header, and a lost one, fails with `:damaged`, and is left as it is.
 - If one copy of the header is damaged, opening mends it from the other, and so does any call that
   may write.
 - There is no lock, so calls of two Stores that overlap in time aren't protected.

@@ -33,24 +33,26 @@ pub fn count() -> u32 fails Problem {
   size
 }
 
-// A block that's past the end of the file counts as damage, and not as a failed read.
+// A block that's lost or past the end of the file counts as damage, and not as a failed read.
 pub spec fn no_read_failed() -> Bool {
-  every Device.read(_, _) returned answer { answer is :done | :past_the_end }
+  every Device.read(_, _) returned answer { answer is :done | :past_the_end | :lost }
 }
 
-pub fn read_unchecked(at: u32) -> Block fails Problem {
+// Returns none if the device has lost the block.
+pub fn read_unchecked(at: u32) -> Block? fails Problem {
   var block: Block = [0; block_size]
   match Device.read(at, edit block) {
     :done => block
+    :lost => none
     :past_the_end => fail :damaged(at)
-    :lost | :failed | :timed_out | :canceled | :malformed => fail :disk_failed
+    :failed | :timed_out | :canceled | :malformed => fail :disk_failed
   }
 }
 
 pub fn follow(link: Link) -> Block fails Problem {
   claim if succeeds { crc.crc32c(0, result) == link.checksum }
 
-  block = read_unchecked(link.at)
+  block = read_unchecked(link.at) else fail :damaged(link.at)
   if link_to(link.at, block) != link { fail :damaged(link.at) }
   block
 }

@@ -271,18 +271,15 @@ pub fn load() -> Header fails Problem {
   // It returns what an intact copy says, and goes to the backup only if the primary isn't intact.
   claim if succeeds {
     every Device.read(at, block) returned answer {
-      answer is :done
-        and if is_intact(block) {
-          decode(block, at) == result and has_mark(block) == result.is_marked()
-        }
+      answer is :lost
+        or (answer is :done
+          and if is_intact(block) {
+            decode(block, at) == result and has_mark(block) == result.is_marked()
+          })
     }
   }
 
-  claim before Device.read(at, _) {
-    at == 0
-      or (at == 1
-        and any Device.read(first, block) returned :done { first == 0 and not is_intact(block) })
-  }
+  claim before Device.read(at, _) { at == 0 or (at == 1 and was_primary_bad()) }
 
   // With no intact copy, it only succeeds on a file that's too short to hold any page.
   claim if succeeds {
@@ -293,15 +290,26 @@ pub fn load() -> Header fails Problem {
   size = blocks.count()
   if size == 0 { return Header {} }
   first = blocks.read_unchecked(primary)
-  if is_intact(first) { return decode(first, primary) }
+  if first is some(block) and is_intact(block) { return decode(block, primary) }
   if size == 1 {
-    if is_torn_creation(first) { return Header {} } else { fail :not_a_store }
+    only = first else fail :damaged(primary)
+    if is_torn_creation(only) { return Header {} } else { fail :not_a_store }
   }
 
   second = blocks.read_unchecked(backup)
-  if is_intact(second) { return decode(second, backup) }
-  if first.starts_with(magic) or second.starts_with(magic) { fail :damaged(primary) }
+  if second is some(block) and is_intact(block) { return decode(block, backup) }
+  if may_be_header(first) or may_be_header(second) { fail :damaged(primary) }
   fail :not_a_store
+}
+
+spec fn was_primary_bad() -> Bool {
+  Device.read(0) returned :lost
+    or any Device.read(at, block) returned :done { at == 0 and not is_intact(block) }
+}
+
+// A block that's lost could have been anything.
+fn may_be_header(found: Block?) -> Bool {
+  if found is some(block) { block.starts_with(magic) } else { true }
 }
 
 fn is_torn_creation(block: Block) -> Bool {

@@ -16,9 +16,11 @@ pub fn advance(saved: Header, allowance: Size) -> Stage fails Problem {
   claim before blocks.write(_, _) { saved.new_pages() == 0 }
   claim if succeeds and saved.new_pages() > 0 { result == saved.stage }
 
-  // It erases nothing but a new-style page that it has read.
+  // It erases nothing but a new-style page that it has read, or a block that the device has lost.
   claim before Device.write(at, written) {
-    at >= 2 and written == [0; block_size] and is_found_new_style(at)
+    at >= 2
+      and written == [0; block_size]
+      and (is_found_new_style(at) or Device.read(at) returned :lost)
   }
 
   claim if succeeds and saved.stage is not :reversing(_) { result == saved.stage }
@@ -82,5 +84,7 @@ spec fn is_left_clean(wanted: Int) -> Bool {
 fn clean(at: u32) fails Problem {
   claim if succeeds { is_left_clean(at) }
 
-  if page.is_new_style(blocks.read_unchecked(at)) { blocks.write(at, [0; block_size]) }
+  // A lost block may have been a new-style page. If it's in use, it's as damaged after as before.
+  if blocks.read_unchecked(at) is some(block) and not page.is_new_style(block) { return }
+  blocks.write(at, [0; block_size])
 }

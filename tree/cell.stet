@@ -1,7 +1,6 @@
 // How a leaf holds a value. A cell is either a 0 and the value, or a 1 and a link to a
 // chain that has it. Converting a page moves only the link, so a large value costs a sweep nothing.
 
-import ../device { Device }
 import ../file/blocks { Link, link_size }
 import ../file/chain
 import ../file/draft { Draft }
@@ -57,9 +56,7 @@ pub fn is_damaged(cell: [u8], leaf: u32) -> Bool fails Problem {
 // link could lead into another record, so the blocks after it stay unused.
 pub fn release(edit draft: Draft, cell: [u8], leaf: u32) fails Problem {
   // A read that fails isn't taken for damage.
-  claim if succeeds {
-    every Device.read(_, _) returned answer { answer is :done | :past_the_end }
-  }
+  claim if succeeds { blocks.no_read_failed() }
 
   var next = chain_of(cell, leaf), payload = List<u8>()
   while next is some(link) {
