@@ -1,9 +1,10 @@
 // Telling a store whose first block is overwritten from another file that has a store inside it.
 
 import apiece
+import random
 import apiece/device { Block, Device }
 import apiece/simulated { SimulatedDisk }
-import ./helpers { records_of }
+import ./helpers { records_of, store_at }
 import ./messages { full_pass, losses, lost_messages, messages_outside, save_messages }
 
 with Device = SimulatedDisk()
@@ -70,4 +71,67 @@ test "a store whose first block is overwritten opens, even if its top page is da
   } else {
     expect losses(full_pass(edit store)) == [lost_messages(none, none)]
   }
+}
+
+// What another program might have written in a block.
+type Other = filled(u8) | noise(Int) | starts_like_a_header(Int) | block_of_a_store(u8)
+
+fn block_of(other: Other) -> List<u8> {
+  match other {
+    :filled(byte) => List.filled(4096, byte)
+    :noise(seed) => noise(seed, 4096)
+    :starts_like_a_header(seed) => concat(["apiece.1", noise(seed, 4088)])
+    :block_of_a_store(n) => copy file_of_messages(100)[(2 + Int(n % 4)) * 4096..][..4096]
+  }
+}
+
+fn noise(seed: Int, size: Size) -> List<u8> {
+  var rng = random.new(seed)
+  rng.bytes(size)
+}
+
+type Others = List<Other> where it.size <= 2
+
+test "no store that comes after another block is taken for the file itself" (
+  before: Other,
+  after: Others,
+  damaged: u8?,
+) {
+  var disk = SimulatedDisk()
+  phase = each(0..5)
+  with Device = edit disk {
+    _ = if phase == 4 { apiece.open(:newer) } else { store_at(phase) }
+  }
+
+  if damaged is some(at) { disk.damage(u32(at % disk.blocks.size), 99) }
+  store = disk.blocks.flat_map(block => copy block[..])
+  write_file(concat([block_of(before), store, after.flat_map(other => block_of(other))]))
+  expect_refusal()
+}
+
+// The file's third block may be any kind of block, even part of a store that's kept as a value.
+test "any store opens, whatever has overwritten its first block" (other: Other, sizes: [u16; 3]) {
+  var store = apiece.open(:newer)
+  if each(false, true) { store.begin_upgrade() }
+  inner = file_of_messages(100)
+  for size in sizes[..each(0..=3)] { store.put("inner", inner.first_items(size)) }
+  (status, records) = (apiece.status(), records_of(store))
+  write_file(block_of(other))
+  expect apiece.status() == status and records_of(apiece.open(:newer)) == records
+}
+
+test "a store opens if its first block is overwritten and its third is lost" {
+  _ = save_messages()
+  write_file("n".repeat(4096))
+  Device.lose(2)
+  var store = apiece.open(:newer)
+  expect losses(full_pass(edit store)) == [lost_messages(none, 34)]
+}
+
+test "a read that fails doesn't let another file pass for a store" {
+  write_file(concat(["n".repeat(4096), file_of_messages(100)]))
+  writes = Device.writes
+  Device.fail_once_after(each(0..3))
+  expect apiece.open(:newer) fails :disk_failed
+  expect Device.writes == writes
 }
