@@ -84,4 +84,5 @@ None.
 - If one copy of the header is damaged, opening mends it from the other, and so does any call that
   may write.
 - There is no lock, so calls of two Stores that overlap in time aren't protected.
-- A file that's neither empty nor a store is refused, and left as it is.
+- A file that's neither empty nor a store is refused, and left as it is, even if it has a store inside
+  it. README.md says how that's told from a store whose first block is overwritten.

@@ -57,7 +57,7 @@ pub fn status() -> Status fails Problem uses Device {
 
   claim never uses Device.write
 
-  saved = header.load()
+  saved = header.load(is_launch: true)
   blocks.sync()
   status_of(saved)
 }
@@ -257,7 +257,7 @@ pub fn open(release: Release) -> Store fails Problem uses Device {
     (fails :needs_newer_release) == (release is :older and found.stage is not :old_only)
   }
 
-  saved = header.load()
+  saved = header.load(is_launch: true)
   if not release.may_open(status_of(saved)) { fail :needs_newer_release }
   saved.settle()
   Store { release, saved: saved.as_used() }
@@ -494,6 +494,7 @@ fn Store.check_is_current(edit self) -> Stage fails Problem {
   claim before Device.write(at, block) { is_backed_up(old @saved, at, block) }
   claim if succeeds { was_found_on_disk(@saved) and was_in_both_copies(@saved) }
   claim if succeeds and old @last_save_failed { was_settled(@saved) }
+  claim if succeeds { blocks.no_read_failed() }
   claim if succeeds { (result is :unused) == was_found_unused(@saved) }
   claim if succeeds and @saved.new_pages() > 0 { was_used_in_both_copies(@saved) }
 

@@ -263,15 +263,18 @@ fn decode(block: Block, at: u32) -> Header fails Problem {
   header
 }
 
-// Reads the header, and writes nothing. A file that's yet to be made has an empty one.
-pub fn load() -> Header fails Problem {
+// Reads the header, and writes nothing. A file that's yet to be made has an empty one. At a launch,
+// the file isn't yet known to be a store.
+pub fn load(is_launch: Bool = false) -> Header fails Problem {
   claim never uses Device.write
+  claim if succeeds { blocks.no_read_failed() }
   claim if succeeds and result.stage is :unused { result.new_pages() == 0 }
 
   // It returns what an intact copy says, and goes to the backup only if the primary isn't intact.
   claim if succeeds {
     every Device.read(at, block) returned answer {
-      answer is :lost
+      at == 2
+        or answer is :lost
         or (answer is :done
           and if is_intact(block) {
             decode(block, at) == result and has_mark(block) == result.is_marked()
@@ -279,11 +282,13 @@ pub fn load() -> Header fails Problem {
     }
   }
 
-  claim before Device.read(at, _) { at == 0 or (at == 1 and was_primary_bad()) }
+  claim before Device.read(at, _) {
+    at == 0 or (was_primary_bad() and (at == 1 or (at == 2 and is_launch)))
+  }
 
   // With no intact copy, it only succeeds on a file that's too short to hold any page.
   claim if succeeds {
-    (any Device.read(_, block) returned :done { is_intact(block) })
+    (any Device.read(at, block) returned :done { at <= 1 and is_intact(block) })
       or (result == Header {} and any Device.size() returned :blocks(size) { size <= 1 })
   }
 
@@ -297,6 +302,13 @@ pub fn load() -> Header fails Problem {
   }
 
   second = blocks.read_unchecked(backup)
+
+  // No page starts like a header. If the third block does, it's the backup of a store that begins
+  // at the second, inside some other file.
+  if is_launch and size > first_page and blocks.read_unchecked(first_page) is some(third) {
+    if third.starts_with(magic) { fail :not_a_store }
+  }
+
   if second is some(block) and is_intact(block) { return decode(block, backup) }
   if may_be_header(first) or may_be_header(second) { fail :damaged(primary) }
   fail :not_a_store
