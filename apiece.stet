@@ -264,7 +264,8 @@ pub fn open(release: Release) -> Store fails Problem uses Device {
 }
 
 // Marks the file as needing the new reader. From then on, even after a relaunch, each page that's
-// edited or swept gets the new layout. It's safe to call at every launch.
+// edited or swept gets the new layout. It also cancels a reversal, or marks a reversed file again.
+// So call it at each launch only until the rollout is withdrawn, which the app has to remember.
 pub fn Store.begin_upgrade(edit self) fails Problem uses Device {
   // The stage changes only once the mark has been saved and synced.
   claim if @saved.stage != old @saved.stage {
@@ -294,7 +295,8 @@ pub fn Store.begin_upgrade(edit self) fails Problem uses Device {
 
 // Turns back. From then on, even after a relaunch, each page that's edited or swept gets the old
 // layout, and the last sweep clears the mark. If the app has only read since the file was marked,
-// that's the first sweep. It's safe to call at every launch.
+// that's the first sweep. Once the rollout is withdrawn, call it at each launch in place of
+// `begin_upgrade`. Calling it again doesn't set the reversal back.
 pub fn Store.begin_reverse(edit self) fails Problem uses Device {
   claim if succeeds { @saved.stage is not :upgrading }
   claim @saved == Header { ..old @saved, stage: @saved.stage }

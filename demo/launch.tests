@@ -4,7 +4,22 @@ import apiece/simulated { SimulatedDisk }
 import ../tests/helpers { records_of }
 import ../tests/messages { save_messages }
 
-with Device = SimulatedDisk()
+type FakeSettings { has_withdrawal: Bool = false }
+
+FakeSettings is Settings {
+  fn is_withdrawn(self) -> Bool { @has_withdrawal }
+  fn save_withdrawal(edit self) { @has_withdrawal = true }
+}
+
+with Device = SimulatedDisk(), Settings = FakeSettings {}
+
+const readme: [u8] = embed "../README.md"
+const source: [u8] = embed "launch.stet"
+
+test "README.md shows this routine" {
+  routine = source.cut_bytes("import apiece\n\n").1 else panic("it imports the package")
+  expect readme.contains(routine)
+}
 
 test "an app that hears of the withdrawal at each launch finishes reversing, and stays so" {
   _ = save_messages(:older)
