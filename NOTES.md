@@ -56,8 +56,9 @@ None.
 - `sweep(0)` doesn't end an unused upgrade's reversal, unless the file was only a header when that began.
 - A reversal that an earlier version of the package began has no saved size. Its B is the file's size
   at the first sweep that finds no page left to convert.
-- An edit that leaves a page under a quarter full merges it with the next one in its branch, which
-  converts that too.
+- An edit merges a page with the next one in its branch, which converts that too, if what's left would
+  fill under a quarter of an old-style page. That counts each key in full, so a nearly empty new-style
+  page whose keys share a long prefix may stay. Neighbors that one edit changes are measured together.
 - The file never shrinks, but its free blocks are used again.
 - A damaged page fails each edit or sweep that meets it. So a damaged new-style page keeps the older
   release out until it's discarded.
@@ -73,8 +74,9 @@ None.
 - A pass skips the rest of a value that's replaced while it's there. So it does with the list of free
   blocks, if an edit adds a block to that list or takes one off. The next pass looks at them.
 - A pass also checks the records that are put ahead of it, so it ends only if it outpaces them.
-- `check(0)` gives no finding. Any check by a Store that's out of date fails with `:must_reopen`, even
-  if there's nothing to find.
+- `check(0)` still reads the pages that lead to where the pass is. If one is damaged, it gives that
+  finding, and may end the pass.
+- Any check by a Store that's out of date fails with `:must_reopen`, even if there's nothing to find.
 - Damage to a copy of the header isn't a finding. If both are damaged, a check fails as `open` would.
 - A reversal knows a discarded new-style page by its first byte. So it also erases a block in use
   that damage has given that byte. Reading it reports damage, before and after. It doesn't go back

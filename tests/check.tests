@@ -61,6 +61,13 @@ test "a damaged branch is found, even if this store has read it before" {
   for allowance in [8, 1] { expect measured_pass(edit store, allowance, 3) == [loss] }
 }
 
+test "a check with no allowance finds a damaged page that leads to its place" {
+  var store = save_messages()
+  damage(path_to(message(0))[0])
+  report = store.check(0)
+  expect losses(report.findings) == [lost_messages(none, none)] and report.progress is :done
+}
+
 test "damage to an unused block or to one copy of the header isn't a finding" {
   var store = save_messages()
   replaced = page_of(1000)

@@ -92,3 +92,14 @@ test "an edit that leaves a page under a quarter full converts the next page too
   store.apply(batch)
   expect apiece.status().old_pages == old_pages
 }
+
+test "a nearly empty new-style page isn't merged if its keys are long" {
+  var store = apiece.open(:newer), batch = Batch(), removals = Batch()
+  store.begin_upgrade()
+  stem = "p".repeat(506)
+  for n in 0..3000 { batch.put("{stem}{n.zero_pad(6)}", "") }
+  store.apply(batch)
+  for n in 2..298 { removals.remove("{stem}{n.zero_pad(6)}") }
+  store.apply(removals)
+  expect apiece.status().new_pages == 11
+}
