@@ -130,3 +130,8 @@ number from 000000 to 002999. In a second batch, remove those from 000002 to 000
 4. **A file that's cut to nothing opens as a new, empty store,** with no warning. One that's cut to a
    block or more reports damage. An app that must tell a first launch from a lost file has to keep its
    own record. Should README.md say so?
+
+## What became of these
+The owner had five of them fixed: the records lost after failed saves, sealed values, blocks that can't
+be read, the archive, and the advice on launches. The rest are accepted as they are, and NOTES.md now
+describes `check(0)` and merging as they work.
