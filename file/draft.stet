@@ -79,6 +79,7 @@ pub fn Draft.discard_damaged_free_list(edit self) -> Bool fails Problem {
 pub fn Draft.finish(take self) -> FreeBlocks fails Problem {
   claim before Device.write(at, block) { (old @stage).allows(at, block) }
   claim if succeeds { result.listed.size <= max_listed_free }
+  claim if succeeds { blocks.no_read_failed() }
 
   // Every list gets its place before any joins the chain. Once one has joined, an allocation could
   // take a released block from it, which the saved header still leads to.

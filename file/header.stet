@@ -332,6 +332,7 @@ fn is_torn_creation(block: Block) -> Bool {
 // Whether both copies hold exactly this header.
 pub fn Header.is_in_both(self) -> Bool fails Problem {
   claim if succeeds and result { @was_seen_in(0) and @was_seen_in(1) }
+  claim if succeeds { blocks.no_read_failed() }
 
   block = @encode()
   blocks.count() >= first_page and [primary, backup].all(at => blocks.read_unchecked(at) == block)
@@ -383,6 +384,7 @@ pub fn Header.settle(self) fails Problem {
   claim before Device.write(at, block) { @is_written_by(at, block) }
   claim if succeeds { @was_seen_in(0) and @was_seen_in(1) }
   claim never (fails :needs_newer_release)
+  claim if succeeds { blocks.no_read_failed() }
 
   // What it found is synced, as well as what it wrote.
   claim if succeeds {
