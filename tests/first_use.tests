@@ -53,6 +53,15 @@ test "a call with nothing to change doesn't use the upgrade" {
   expect Device.writes == writes and Device.syncs == syncs + 2 and is_unused(Device.blocks[0])
 }
 
+test "a discard that finds no room for its pages leaves the upgrade unused" {
+  var store = store_with(40)
+  damage(path_to(key_of(0))[1])
+  store.begin_upgrade()
+  Device.capacity = 0
+  expect store.discard(full_pass(edit store)[0]) fails :disk_full
+  expect Device.blocks[..2].all(header => is_unused(header))
+}
+
 // The watchdog has the rules. The second try meets whatever the first left unsynced.
 test "a first change that fails at any step can be tried again, or reversed with no page left" {
   (call, tries_again) = (each(Call.all), each(false, true))

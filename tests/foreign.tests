@@ -128,6 +128,14 @@ test "a store opens if its first block is overwritten and its third is lost" {
   expect losses(full_pass(edit store)) == [lost_messages(none, 34)]
 }
 
+test "a store is refused if its first block is overwritten and its third has a stray header" {
+  _ = messages.save_identical_messages()
+  write_file("n".repeat(4096))
+  backup = Device.blocks[1]
+  expect Device.write(2, backup) is :done
+  expect_refusal()
+}
+
 test "a read that fails doesn't let another file pass for a store" {
   write_file(concat(["n".repeat(4096), file_of_messages(100)]))
   writes = Device.writes

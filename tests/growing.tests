@@ -1,18 +1,17 @@
 // Reversals of a file that grows faster than it's swept.
 
-import apiece { Batch, Store }
+import apiece { Store }
 import crc
 import apiece/device { Device }
 import apiece/simulated { SimulatedDisk }
 import ./earlier { Unstamped }
-import ./helpers { finish_sweep, records_of }
+import ./helpers { file_checksum, finish_sweep, records_of }
+import ./messages { save_identical_messages }
 
 with Device = SimulatedDisk()
 
 fn upgrading_messages() -> Store {
-  var store = apiece.open(:newer), batch = Batch()
-  for n in 0..2000 { batch.put("msg/{n.zero_pad(8)}", "m".repeat(100)) }
-  store.apply(batch)
+  var store = save_identical_messages()
   store.begin_upgrade()
   store
 }
@@ -90,9 +89,7 @@ test "a reversal that an earlier version of the package began ends too" {
   erase_saved_end()
 
   // This is the checksum of the file that the earlier version really wrote.
-  var checksum: u32 = 0
-  for block in Device.blocks { checksum = crc.crc32(checksum, block) }
-  expect checksum == 0x0ff02f68
+  expect file_checksum(Device.blocks) == 0x0ff02f68
 
   store = apiece.open(:newer)
   reverse_with_photos(edit store, 18, relaunches: each(false, true))

@@ -1,4 +1,6 @@
 import apiece { Batch, Store }
+import crc
+import apiece/device { Block }
 
 pub type Records = List<(List<u8>, List<u8>)>
 
@@ -41,4 +43,10 @@ pub fn store_at(phase: Int) -> Store {
   if phase >= 2 { store.begin_reverse() }
   if phase >= 3 { _ = store.sweep(100) }
   store
+}
+
+pub fn file_checksum(blocks: [Block]) -> u32 {
+  var checksum: u32 = 0
+  for block in blocks { checksum = crc.crc32(checksum, block) }
+  checksum
 }

@@ -15,6 +15,14 @@ pub fn save_messages(release: Release = :newer, count: Int = 2000) -> Store {
   store
 }
 
+// The same keys, each with a value of 100 m's.
+pub fn save_identical_messages() -> Store {
+  var store = apiece.open(:newer), batch = Batch()
+  for n in 0..2000 { batch.put(message(n), "m".repeat(100)) }
+  store.apply(batch)
+  store
+}
+
 pub fn upgraded_messages(count: Int = 2000) -> Store {
   var store = save_messages(:newer, count)
   store.begin_upgrade()

@@ -172,3 +172,12 @@ test "only a page that has a sealed value gives up its last bytes to the stamp" 
     expect apiece.status().old_pages + apiece.status().new_pages == pages
   }
 }
+
+test "a page that has a sealed key gives up its last bytes too" {
+  (key, room) = each((copy "ddddd".bytes, 995), (sealed("d"), 991))
+  extra = each(0, 1)
+  var store = apiece.open(:newer)
+  for other in ["a", "b", "c"] { store.put(other, "x".repeat(1023)) }
+  store.put(key, "x".repeat(room + extra))
+  expect apiece.status().old_pages == 1 + extra
+}

@@ -5,6 +5,7 @@ import crc
 import apiece/device { Device }
 import apiece/simulated { SimulatedDisk }
 import ./helpers { key_of, records_of, store_at, store_with }
+import ./messages
 
 with Device = SimulatedDisk()
 
@@ -87,4 +88,17 @@ test "a scan that's out of date passes on damage that its visitor met elsewhere"
   var second = apiece.open(:newer)
   second.put("tea", "black")
   expect first.scan("", (_, _) => fail Problem.damaged(7)) fails :damaged(7)
+}
+
+test "once a later release has set a flag of its own, a store still reads but doesn't write" {
+  var store = messages.save_identical_messages(), header = copy Device.blocks[0]
+  header[13] = 1
+  header.store_le32(8, crc.crc32c(0, header[12..]))
+  expect Device.write(0, header) is :done
+  writes = Device.writes
+  expect store.put("tea", "green") fails :needs_newer_release
+  expect store.sweep(8) fails :needs_newer_release
+  expect store.begin_reverse() fails :needs_newer_release
+  expect store.check(8) fails :must_reopen
+  expect Device.writes == writes and store.get(messages.message(0)) == "m".repeat(100).bytes
 }
