@@ -1,10 +1,8 @@
 import apiece { Finding, Loss, Store }
-import crc
 import apiece/device { Device }
 import apiece/simulated { SimulatedDisk }
-import ./messages {
-  damage, full_pass, losses, lost_messages, message, page_of, path_to, save_messages,
-}
+import ./messages { full_pass, losses, lost_messages, message, page_of, path_to, save_messages }
+import ./tamper { damage_and_sync, set_unknown_flag }
 
 with Device = SimulatedDisk()
 
@@ -32,7 +30,7 @@ test "an empty store's pass is done at once" {
 
 test "a damaged page is found as a range, and a scan goes on from its end" {
   var store = save_messages(:older), count = 0
-  damage(page_of(1000))
+  damage_and_sync(page_of(1000))
   expect losses(full_pass(edit store)) == [lost_messages(986, 1020)]
   store.scan(message(1020), (_, _) => {
     count += 1
@@ -57,13 +55,13 @@ test "a damaged branch is found, even if this store has read it before" {
   expect store.get(message(5000)) == messages.body(5000)
   [top, middle, _] = path_to(message(5000)) else panic("three pages lead to it")
   (at, loss) = each((middle, lost_messages(3572, 6800)), (top, lost_messages(none, none)))
-  damage(at)
+  damage_and_sync(at)
   for allowance in [8, 1] { expect measured_pass(edit store, allowance, 3) == [loss] }
 }
 
 test "a check with no allowance finds a damaged page that leads to its place" {
   var store = save_messages()
-  damage(path_to(message(0))[0])
+  damage_and_sync(path_to(message(0))[0])
   report = store.check(0)
   expect losses(report.findings) == [lost_messages(none, none)] and report.progress is :done
 }
@@ -72,13 +70,13 @@ test "damage to an unused block or to one copy of the header isn't a finding" {
   var store = save_messages()
   replaced = page_of(1000)
   store.put(message(1000), "edited")
-  damage(each(0, 1, replaced))
+  damage_and_sync(each(0, 1, replaced))
   expect measured_pass(edit store, 8, 2).is_empty()
 }
 
 test "a check doesn't pass a file that has lost both copies of its header" {
   var store = save_messages()
-  for at in [u32(0), 1] { damage(at) }
+  for at in [u32(0), 1] { damage_and_sync(at) }
   expect store.check(8) fails :damaged(0)
 }
 
@@ -120,10 +118,8 @@ test "a check by a store that's out of date fails with :must_reopen" {
 }
 
 test "a check fails with :must_reopen once a later release has set a flag of its own" {
-  var store = apiece.open(:newer), header = copy Device.blocks[0]
-  header[13] = 1
-  header.store_le32(8, crc.crc32c(0, header[12..]))
-  expect Device.write(0, header) is :done
+  var store = apiece.open(:newer)
+  set_unknown_flag()
   expect store.check(8) fails :must_reopen
 }
 
@@ -158,7 +154,7 @@ test "a pass ends even if a value and the free list change before each call" {
 test "a pass keeps its place in a value whose page is edited and converted" {
   var store = apiece.open(:newer), findings = List<Finding>()
   store.put("photo", "x".repeat(10 * 4084))
-  damage(path_to("photo")[10])
+  damage_and_sync(path_to("photo")[10])
   for call in 0..11 {
     report = store.check(1)
     expect (report.progress is :done) == (call == 10)
@@ -177,7 +173,7 @@ test "a value that has two damaged blocks is found once" {
   store.put("photo", "x".repeat(9000))
   var pieces = copy path_to("photo")[1..]
   pieces.remove(each(0..3))
-  for at in pieces { damage(at) }
+  for at in pieces { damage_and_sync(at) }
   expect losses(full_pass(edit store)) == [:value("photo".bytes)]
 }
 

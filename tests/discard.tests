@@ -3,10 +3,10 @@ import apiece/device { Device }
 import apiece/simulated { SimulatedDisk }
 import ./helpers { Records, finish_sweep, records_of }
 import ./messages {
-  damage, full_pass, losses, lost_messages, message, messages_outside, page_of, path_to,
-  save_messages,
+  full_pass, losses, lost_messages, message, messages_outside, page_of, path_to, save_messages,
 }
-import ./watchdog { audit }
+import ./tamper { damage_and_sync }
+import ./watchdog { audit, new_style_pages }
 
 with Device = SimulatedDisk()
 
@@ -20,13 +20,13 @@ fn only_finding(edit store: Store, loss: Loss) -> Finding {
 fn finish_reversal(edit store: Store) -> Records {
   store.begin_reverse()
   finish_sweep(edit store)
-  expect Device.blocks.all(block => block[0] != 'N')
+  expect new_style_pages(Device.blocks) == 0
   records_of(apiece.open(:older))
 }
 
 test "a discarded range is missing, and its old finding doesn't harm what's put there" {
   var store = save_messages(:older)
-  damage(page_of(1000))
+  damage_and_sync(page_of(1000))
   found = only_finding(edit store, lost_messages(986, 1020))
   if each(false, true) { store = apiece.open(:older) }
   expect store.discard(found)
@@ -43,7 +43,7 @@ test "a discarded range is missing, and its old finding doesn't harm what's put 
 test "a reversal that a damaged page stopped ends once that's discarded" {
   var store = messages.upgraded_messages()
   at = page_of(1000)
-  damage(at)
+  damage_and_sync(at)
   store.begin_reverse()
   expect finish_sweep(edit store) fails :damaged(at)
   expect store.discard(only_finding(edit store, lost_messages(996, 1032)))
@@ -64,7 +64,7 @@ test "ranges can be discarded in any order, even if they're neighbors" {
 test "a reversal erases the new-style pages that were under a discarded branch" {
   var store = messages.upgraded_messages(10_000)
   expect store.get(message(5000)) is not none
-  damage(path_to(message(5000))[1])
+  damage_and_sync(path_to(message(5000))[1])
   found = only_finding(edit store, lost_messages(3572, 6800))
   expect store.discard(found) and store.get(message(5000)) is none
   records = finish_reversal(edit store)
@@ -73,7 +73,7 @@ test "a reversal erases the new-style pages that were under a discarded branch" 
 
 test "discarding the top page leaves an empty store that takes a put" {
   var store = messages.upgraded_messages(10_000)
-  damage(path_to(message(5000))[0])
+  damage_and_sync(path_to(message(5000))[0])
   found = only_finding(edit store, lost_messages(none, none))
   expect store.discard(found) and records_of(store).is_empty() and apiece.status().new_pages == 0
   expect not store.discard(found)
@@ -86,7 +86,7 @@ test "a damaged photo is discarded, unless a fresh one has been put" {
   var store = apiece.open(:newer)
   store.put("tea", "green")
   store.put("photo", "x".repeat(9000))
-  for at in path_to("photo")[2..] { damage(at) }
+  for at in path_to("photo")[2..] { damage_and_sync(at) }
   found = only_finding(edit store, :value("photo".bytes))
   if each(true, false) {
     expect store.discard(found) and not store.discard(found)
@@ -107,7 +107,7 @@ test "puts work again once the free list is discarded, and the lists before the 
   damaged = each(0, 1)
   untraced = lists[damaged..].flat_map(at => Device.blocks[at][12..2012].load_le32s(free => free))
   block = lists[damaged]
-  damage(block)
+  damage_and_sync(block)
   expect store.put("video", messages.video()) fails :damaged(block)
 
   found = only_finding(edit store, :free_list)
@@ -120,17 +120,17 @@ test "puts work again once the free list is discarded, and the lists before the 
 test "a finding gives up nothing once its damage has gone" {
   var store = save_messages()
   at = page_of(1000)
-  damage(at)
+  damage_and_sync(at)
   found = only_finding(edit store, lost_messages(986, 1020))
 
   // Inverting the byte again undoes the damage.
-  damage(at)
+  damage_and_sync(at)
   expect not store.discard(found) and records_of(store) == messages_outside([])
 }
 
 test "a finding still discards its page after a removal has made the page's range longer" {
   var store = save_messages()
-  damage(page_of(1000))
+  damage_and_sync(page_of(1000))
   found = only_finding(edit store, lost_messages(986, 1020))
   store.remove(message(1020))
   _ = only_finding(edit store, lost_messages(986, 1021))
@@ -139,10 +139,10 @@ test "a finding still discards its page after a removal has made the page's rang
 
 test "an old finding discards new damage only if it told of all the keys" {
   var store = save_messages()
-  damage(page_of(1000))
+  damage_and_sync(page_of(1000))
   found = only_finding(edit store, lost_messages(986, 1020))
   expect store.discard(found)
-  damage(page_of(1000))
+  damage_and_sync(page_of(1000))
   expect not store.discard(found)
   wider = only_finding(edit store, lost_messages(952, 1020))
   expect store.discard(wider)
@@ -151,16 +151,16 @@ test "an old finding discards new damage only if it told of all the keys" {
   var batch = apiece.Batch()
   for n in 952..1020 { batch.put(message(n), "f".repeat(100)) }
   store.apply(batch)
-  damage(page_of(1000))
+  damage_and_sync(page_of(1000))
   expect store.discard(found) and records_of(store).size == 1966
 }
 
 test "a finding doesn't discard a page above it that has since been damaged" {
   var store = save_messages()
   top = path_to(message(0))[0]
-  damage(page_of(1000))
+  damage_and_sync(page_of(1000))
   found = only_finding(edit store, lost_messages(986, 1020))
-  damage(top)
+  damage_and_sync(top)
   expect not store.discard(found)
   _ = only_finding(edit store, lost_messages(none, none))
 }
@@ -172,7 +172,7 @@ test "a damaged next page doesn't stop the discard of a value that leaves its ow
   batch.put(photo, "x".repeat(9000))
   store.apply(batch)
   next_page = page_of(34)
-  for at in [path_to(photo)[2], next_page] { damage(at) }
+  for at in [path_to(photo)[2], next_page] { damage_and_sync(at) }
   expect store.remove(photo) fails :damaged(next_page)
 
   expect store.discard(full_pass(edit store)[0]) and store.get(photo) is none
@@ -188,7 +188,7 @@ test "a damaged free list doesn't stop another discard, and isn't given up with 
   store.put("photo", "x".repeat((Device.blocks[0].load_le32(52) - 2) * 4084))
   expect Device.blocks[0].load_le32(52) == 2
   list = messages.free_list_blocks()[0]
-  for at in [path_to("film")[1200], list] { damage(at) }
+  for at in [path_to("film")[1200], list] { damage_and_sync(at) }
   expect store.remove("film") fails :damaged(list)
 
   findings = full_pass(edit store)
@@ -213,7 +213,7 @@ test "an app that discards as it goes finds the damaged free list in the same pa
   var store = apiece.open(:newer), lost = List<Loss>()
   for key in ["film", "video"] { store.put(key, messages.video()) }
   store.remove("video")
-  for at in [path_to("film")[1200], messages.free_list_blocks()[1]] { damage(at) }
+  for at in [path_to("film")[1200], messages.free_list_blocks()[1]] { damage_and_sync(at) }
   allowance = each(1, 2, 8)
   for _ in 0..Device.blocks.size / allowance + 2 {
     report = store.check(allowance)

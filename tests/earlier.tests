@@ -2,6 +2,7 @@
 
 import crc
 import apiece/device { Block, Device }
+import ./tamper { correct_checksum }
 
 // Keeps a copy of each block that's written, without its stamp, and with its links to match.
 pub data Unstamped { blocks: List<Block> = [] }
@@ -25,7 +26,7 @@ pub fn Unstamped.install(self) {
 fn Unstamped.without_stamps(self, at: u32, take block: Block) -> Block {
   if at < 2 {
     for offset in [24, 44] { @relink(edit block, offset) }
-    block.store_le32(8, crc.crc32c(0, block[12..]))
+    correct_checksum(edit block)
   } else if block[0] == 'C' {
     @relink(edit block, 4)
   } else if block[0] != 0 {

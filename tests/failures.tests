@@ -4,7 +4,8 @@ import apiece { Batch, Store }
 import apiece/device { Device }
 import apiece/simulated { SimulatedDisk }
 import ./helpers { finish_sweep, key_of, records_of, store_at, store_with }
-import ./watchdog { Watchdog }
+import ./tamper { damage_and_sync }
+import ./watchdog { Watchdog, new_style_pages }
 
 with Device = SimulatedDisk()
 
@@ -52,7 +53,7 @@ test "a store doesn't trust a mark that's back in the primary but isn't durable"
   Device.kill_after(each(0..10))
   first.put("late", "") catch :disk_failed {}
   Device.cut_power(each(0..20))
-  expect apiece.status().needs_new_reader or Device.blocks.all(block => block[0] != 'N')
+  expect apiece.status().needs_new_reader or new_style_pages(Device.blocks) == 0
 }
 
 test "a store doesn't trust a free list that's back in the primary but isn't durable" {
@@ -113,7 +114,7 @@ test "a sweep that can't check or erase a block keeps the mark, and comes back t
   Device.fail_once_after(each(2, 3))
   expect store.sweep(100) fails :disk_failed
   expect apiece.status().needs_new_reader and Device.blocks[2][0] == 'N'
-  expect store.sweep(100) is :done and Device.blocks.all(block => block[0] != 'N')
+  expect store.sweep(100) is :done and new_style_pages(Device.blocks) == 0
 }
 
 test "a launch, a lookup and a scan report any call that fails, and work when they're tried again" {
@@ -187,9 +188,7 @@ test "a store that can't learn the file's size writes nothing" {
 
 test "a call that succeeds leaves both headers durable, even with nothing to save after a failed mend" {
   var store = store_at(each(0..4))
-  var damaged = copy Device.blocks[1]
-  damaged[20] ^= 0xff
-  expect Device.write(1, damaged) is :done and Device.sync() is :done
+  damage_and_sync(1, 20)
   Device.kill_after(each(0..5), :whole)
   expect store.sweep(0) fails :disk_failed
   Device.restart()

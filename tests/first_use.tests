@@ -4,8 +4,9 @@ import apiece { Batch, Finding, Store }
 import apiece/device { Device }
 import apiece/simulated { Landing, SimulatedDisk }
 import ./helpers { finish_sweep, key_of, records_of, store_with }
-import ./messages { damage, full_pass, path_to }
-import ./watchdog { Watchdog, is_unused }
+import ./messages { full_pass, path_to }
+import ./tamper { damage_and_sync }
+import ./watchdog { Watchdog, is_unused, new_style_pages }
 
 with Device = SimulatedDisk()
 
@@ -14,7 +15,7 @@ fn marked_store() -> (Store, Finding) {
   var store = store_with(40)
   for key in ["photo", "video"] { store.put(key, "x".repeat(30_000)) }
   store.remove("video")
-  damage(path_to("photo")[3])
+  damage_and_sync(path_to("photo")[3])
   store.begin_upgrade()
   findings = full_pass(edit store)
   (store, findings[0])
@@ -55,7 +56,7 @@ test "a call with nothing to change doesn't use the upgrade" {
 
 test "a discard that finds no room for its pages leaves the upgrade unused" {
   var store = store_with(40)
-  damage(path_to(key_of(0))[1])
+  damage_and_sync(path_to(key_of(0))[1])
   store.begin_upgrade()
   Device.capacity = 0
   expect store.discard(full_pass(edit store)[0]) fails :disk_full
@@ -88,7 +89,7 @@ test "a first change that fails at any step can be tried again, or reversed with
       finish_sweep(edit store)
     }
 
-    expect dog.disk.blocks.all(block => block[0] != 'N')
+    expect new_style_pages(dog.disk.blocks) == 0
     if finished { return }
   }
 
@@ -109,7 +110,7 @@ test "a first edit that isn't saved puts no store out of date, and each knows to
   store.begin_upgrade()
   store.begin_reverse()
   finish_sweep(edit store)
-  expect Device.blocks.all(block => block[0] != 'N') and records_of(apiece.open(:older)) == records
+  expect new_style_pages(Device.blocks) == 0 and records_of(apiece.open(:older)) == records
 }
 
 test "a first edit whose header finds no room fails with :disk_full, and can be tried again" {

@@ -6,6 +6,7 @@ import apiece/device { Block, Device }
 import apiece/simulated { SimulatedDisk }
 import ./helpers { records_of, store_at }
 import ./messages { full_pass, losses, lost_messages, messages_outside, save_messages }
+import ./tamper { damage_and_sync }
 
 with Device = SimulatedDisk()
 
@@ -63,7 +64,7 @@ test "a block of text and then a store is refused, even if the store is new and 
 test "a store whose first block is overwritten opens, even if its top page is damaged too" {
   _ = save_messages()
   has_top_page = each(true, false)
-  if not has_top_page { messages.damage(messages.path_to("")[0]) }
+  if not has_top_page { damage_and_sync(messages.path_to("")[0]) }
   expect Device.write(0, [each(u8('n'), 0); 4096]) is :done
   var store = apiece.open(each(:older, :newer))
   if has_top_page {

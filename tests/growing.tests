@@ -1,12 +1,13 @@
 // Reversals of a file that grows faster than it's swept.
 
 import apiece { Store }
-import crc
 import apiece/device { Device }
 import apiece/simulated { SimulatedDisk }
 import ./earlier { Unstamped }
 import ./helpers { file_checksum, finish_sweep, records_of }
 import ./messages { save_identical_messages }
+import ./tamper { forge_header }
+import ./watchdog { new_style_pages }
 
 with Device = SimulatedDisk()
 
@@ -43,7 +44,7 @@ fn reverse_with_photos(edit store: Store, max_sweeps: Int, relaunches: Bool = fa
     }
   }
 
-  expect disk.blocks.all(block => block[0] != 'N')
+  expect new_style_pages(disk.blocks) == 0
   with Device = edit disk { expect records_of(apiece.open(:older)) == records }
 }
 
@@ -63,18 +64,13 @@ test "a growing file's reversal erases the pages that a killed sweep left at its
   expect store.sweep(1000) fails :disk_failed
   Device.restart()
   store = apiece.open(:newer)
-  expect apiece.status().new_pages == 0 and Device.blocks.count(block => block[0] == 'N') == 30
+  expect apiece.status().new_pages == 0 and new_style_pages(Device.blocks) == 30
   store.begin_reverse()
   reverse_with_photos(edit store, Device.blocks.size / 8 + 2)
 }
 
 // Earlier versions of the package left the header's last bytes blank.
-fn erase_saved_end() {
-  var header = copy Device.blocks[0]
-  header[4056..].fill(0)
-  header.store_le32(8, crc.crc32c(0, header[12..]))
-  for at in [u32(0), 1] { expect Device.write(at, header) is :done }
-}
+fn erase_saved_end() { forge_header([0, 1], 4056, [0; 40]) }
 
 test "a reversal that an earlier version of the package began ends too" {
   var unstamped = Unstamped {}

@@ -1,4 +1,4 @@
-import apiece { Batch, Store }
+import apiece { Batch, Release, Store }
 import crc
 import apiece/device { Block }
 
@@ -16,12 +16,25 @@ pub fn records_of(store: Store) -> Records {
 
 pub fn key_of(n: Int) -> Text { "note/{n.zero_pad(6)}" }
 
-// A new store whose pages are full of numbered notes.
-pub fn store_with(count: Int) -> Store {
-  var store = apiece.open(:newer), batch = Batch()
-  for n in 0..count { batch.put(key_of(n), "{n}".pad_end(200)) }
+// Opens the file, and saves a key and a value for each number, in one batch.
+pub fn save_numbered(
+  release: Release,
+  count: Int,
+  record: fn(Int) -> (List<u8>, List<u8>),
+) -> Store {
+  var store = apiece.open(release), batch = Batch()
+  for n in 0..count {
+    (key, value) = record(n)
+    batch.put(key, value)
+  }
+
   store.apply(batch)
   store
+}
+
+// A new store whose pages are full of numbered notes.
+pub fn store_with(count: Int) -> Store {
+  save_numbered(:newer, count, n => (key_of(n).bytes, "{n}".pad_end(200).bytes))
 }
 
 pub fn finish_sweep(edit store: Store, allowance: Size = 8) {

@@ -4,6 +4,7 @@ import apiece { Finding, Loss }
 import apiece/device { Device }
 import apiece/simulated { SimulatedDisk }
 import ./messages { full_pass, losses, lost_messages }
+import ./tamper { damage_and_sync }
 import ./watchdog { Watchdog }
 import ./helpers
 
@@ -53,7 +54,7 @@ test "a range's discard during a reversal happens wholly or not at all" {
   var disk = SimulatedDisk()
   with Device = edit disk {
     var store = messages.upgraded_messages()
-    messages.damage(messages.page_of(1000))
+    damage_and_sync(messages.page_of(1000))
     store.begin_reverse()
     expect helpers.finish_sweep(edit store) fails :damaged(_)
   }
@@ -75,7 +76,7 @@ test "the discard of a value or of the free list happens wholly or not at all" {
       messages.path_to("photo")[3]
     }
 
-    messages.damage(at)
+    damage_and_sync(at)
   }
 
   try_each_step(disk, loss, each(Fault.all))

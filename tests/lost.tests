@@ -7,7 +7,7 @@ import ./helpers { records_of }
 import ./messages {
   full_pass, losses, lost_messages, message, messages_outside, page_of, path_to, save_messages,
 }
-import ./watchdog
+import ./watchdog { new_style_pages }
 
 with Device = SimulatedDisk()
 
@@ -137,7 +137,7 @@ fn answers(take disk: SimulatedDisk, at: u32, is_lost: Bool, calls: [Call]) -> L
     (calls + ending).map(call => answer_to(call, edit store) catch problem { :problem(problem) })
   }
 
-  expect not disk.blocks.any(block => block[0] == 'N')
+  expect new_style_pages(disk.blocks) == 0
   given
 }
 

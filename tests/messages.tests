@@ -1,26 +1,21 @@
 // A file of numbered messages, and ways to damage it and to check it.
 
-import apiece { Batch, Finding, KeyRange, Loss, Release, Store }
+import apiece { Finding, KeyRange, Loss, Release, Store }
 import apiece/device { Device }
-import ./helpers { Records, finish_sweep }
+import ./helpers { Records, finish_sweep, save_numbered }
+import ./tamper { block_at, damage_and_sync }
 
 pub fn message(n: Int) -> List<u8> { "msg/{n.zero_pad(8)}".into_bytes() }
 
 pub fn body(n: Int) -> List<u8> { "{n}".pad_end(100).into_bytes() }
 
 pub fn save_messages(release: Release = :newer, count: Int = 2000) -> Store {
-  var store = apiece.open(release), batch = Batch()
-  for n in 0..count { batch.put(message(n), body(n)) }
-  store.apply(batch)
-  store
+  save_numbered(release, count, n => (message(n), body(n)))
 }
 
 // The same keys, each with a value of 100 m's.
 pub fn save_identical_messages() -> Store {
-  var store = apiece.open(:newer), batch = Batch()
-  for n in 0..2000 { batch.put(message(n), "m".repeat(100)) }
-  store.apply(batch)
-  store
+  save_numbered(:newer, 2000, n => (message(n), "m".repeat(100).bytes))
 }
 
 pub fn upgraded_messages(count: Int = 2000) -> Store {
@@ -70,21 +65,9 @@ pub fn page_of(n: Int) -> u32 {
   path_to(message(n)).last() else panic("the store has a page")
 }
 
-fn block_at(at: u32) -> device.Block {
-  var block: device.Block = [0; 4096]
-  expect Device.read(at, edit block) is :done
-  block
-}
-
-pub fn damage(at: u32) {
-  var block = block_at(at)
-  block[99] ^= 0xff
-  expect Device.write(at, block) is :done and Device.sync() is :done
-}
-
 // Damages the first two pages and the last, and returns what that loses.
 pub fn damage_three_pages() -> List<Loss> {
-  for n in [0, 34, 1999] { damage(page_of(n)) }
+  for n in [0, 34, 1999] { damage_and_sync(page_of(n)) }
   [lost_messages(none, 34), lost_messages(34, 68), lost_messages(1969, none)]
 }
 
@@ -107,7 +90,7 @@ pub fn damage_every_kind(edit store: Store) -> List<Loss> {
   store.put("video", video())
   store.remove("video")
   for at in [path_to("album")[4], page_of(1000), path_to("poster")[2], free_list_blocks()[1]] {
-    damage(at)
+    damage_and_sync(at)
   }
 
   [:value("album".bytes), lost_messages(986, 1020), :value("poster".bytes), :free_list]

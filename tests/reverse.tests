@@ -2,6 +2,7 @@ import apiece { Batch, Store }
 import apiece/device { Device }
 import apiece/simulated { SimulatedDisk }
 import ./helpers { finish_sweep, key_of, records_of, store_with }
+import ./watchdog { new_style_pages }
 
 with Device = SimulatedDisk()
 
@@ -19,7 +20,7 @@ test "a reversal gives the file back to the older release, however far the upgra
   while store.sweep(8) is :more { expect apiece.open(:older) fails :needs_newer_release }
   Device.cut_power(each(0..4))
   expect records_of(apiece.open(:older)) == records
-  expect Device.blocks.all(block => block[0] != 'N')
+  expect new_style_pages(Device.blocks) == 0
 }
 
 test "a reversal keeps its place across launches, and each sweep stays small" {
@@ -55,10 +56,10 @@ test "the pages of a killed sweep are erased, though nothing counts them" {
   expect store.sweep(20) fails :disk_failed
   Device.restart()
   store = apiece.open(:newer)
-  expect apiece.status().new_pages == 0 and Device.blocks.count(block => block[0] == 'N') == 10
+  expect apiece.status().new_pages == 0 and new_style_pages(Device.blocks) == 10
   store.begin_reverse()
   finish_sweep(edit store)
-  expect Device.blocks.all(block => block[0] != 'N')
+  expect new_style_pages(Device.blocks) == 0
 }
 
 test "a value that looks like a new-style page isn't erased" {

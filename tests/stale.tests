@@ -1,11 +1,11 @@
 // How a read tells damage from blocks that another Store has used again.
 
 import apiece { Problem }
-import crc
 import apiece/device { Device }
 import apiece/simulated { SimulatedDisk }
 import ./helpers { key_of, records_of, store_at, store_with }
 import ./messages
+import ./tamper { set_unknown_flag }
 
 with Device = SimulatedDisk()
 
@@ -61,11 +61,7 @@ test "a store that's out of date doesn't report damage, whatever it finds in the
   Device.fail_once_after(1)
   expect first.get("tea") fails :disk_failed
 
-  // A later release has set a flag of its own.
-  var header = copy Device.blocks[0]
-  header[13] = 1
-  header.store_le32(8, crc.crc32c(0, header[12..]))
-  expect Device.write(0, header) is :done
+  set_unknown_flag()
   expect first.get("tea") fails :must_reopen
 
   Device.damage(0, 20)
@@ -91,10 +87,8 @@ test "a scan that's out of date passes on damage that its visitor met elsewhere"
 }
 
 test "once a later release has set a flag of its own, a store still reads but doesn't write" {
-  var store = messages.save_identical_messages(), header = copy Device.blocks[0]
-  header[13] = 1
-  header.store_le32(8, crc.crc32c(0, header[12..]))
-  expect Device.write(0, header) is :done
+  var store = messages.save_identical_messages()
+  set_unknown_flag()
   writes = Device.writes
   expect store.put("tea", "green") fails :needs_newer_release
   expect store.sweep(8) fails :needs_newer_release

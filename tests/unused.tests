@@ -1,11 +1,12 @@
 // Withdrawing an upgrade that was never used.
 
 import apiece { Status }
-import crc
 import apiece/device { Device }
 import apiece/simulated { SimulatedDisk }
 import ./helpers { finish_sweep, records_of }
 import ./messages { body, full_pass, message, messages_outside, save_messages }
+import ./tamper { forge_header }
+import ./watchdog { new_style_pages }
 
 with Device = SimulatedDisk()
 
@@ -122,28 +123,25 @@ test "a sweep with no allowance keeps the mark, unless the file is only a header
 
 test "an upgrade that begins again before the last one's pages are erased isn't unused" {
   var store = helpers.store_at(3)
-  expect apiece.status().new_pages == 0 and Device.blocks.any(block => block[0] == 'N')
+  expect apiece.status().new_pages == 0 and new_style_pages(Device.blocks) > 0
   store.begin_upgrade()
   store.begin_reverse()
   expect store.sweep(1) is :more
   finish_sweep(edit store)
-  expect Device.blocks.all(block => block[0] != 'N')
+  expect new_style_pages(Device.blocks) == 0
 }
 
 // An earlier version leaves this header when it marks a file, or opens one that's marked.
 test "an earlier version's upgrade isn't unused, since it may have left a page that nothing counts" {
   var store = save_messages()
-  var header = copy Device.blocks[0]
-  header[12] = 1
-  header.store_le32(8, crc.crc32c(0, header[12..]))
-  for at in [u32(0), 1] { expect Device.write(at, header) is :done }
+  forge_header([0, 1], 12, [1])
   expect Device.write(u32(Device.blocks.size), ['N'; 4096]) is :done
 
   store = apiece.open(:newer)
   store.begin_upgrade()
   store.begin_reverse()
   finish_sweep(edit store)
-  expect Device.blocks.all(block => block[0] != 'N') and older_records() == messages_outside([])
+  expect new_style_pages(Device.blocks) == 0 and older_records() == messages_outside([])
 }
 
 type Quiet = look | upgrade | reverse | relaunch(Int) | damage_header(Bool)

@@ -16,6 +16,9 @@ fn skips_check(header: Block) -> Bool {
 
 pub fn is_intact(header: Block) -> Bool { header.load_le32(8) == crc.crc32c(0, header[12..]) }
 
+// How many blocks hold a new-style page, whether or not anything leads to it.
+pub fn new_style_pages(blocks: [Block]) -> Int { blocks.count(block => is_new_style(block)) }
+
 // A disk that checks at every write that it keeps the two rules about the mark, never has both a
 // new-style page and a header that says there is none, and harms no block in use. Any write
 // may become durable at once, so this covers every moment at which the power could fail.
