@@ -3,27 +3,23 @@
 import apiece { Finding, Loss }
 import apiece/device { Device }
 import apiece/simulated { SimulatedDisk }
+import ./faults { Fault }
 import ./messages { full_pass, losses, lost_messages }
 import ./tamper { damage_and_sync }
 import ./watchdog { Watchdog }
 import ./helpers
 
-type Fault = kill | power_cut | hiccup
-
 // Each try is on a copy of the disk, which has just this one finding.
-fn try_each_step(disk: SimulatedDisk, loss: Loss, fault: Fault) {
+fn try_each_step(disk: SimulatedDisk, loss: Loss) {
   kept = messages.messages_outside([loss])
-  for steps in 0..30 {
+  kind = each(0..3)
+  for steps in 0..u8(30) {
     var dog = Watchdog { disk }
     var store = with Device = edit dog { apiece.open(:newer) }
     findings = with Device = edit dog { full_pass(edit store) }
     expect losses(findings) == [loss]
-    if fault is :hiccup {
-      dog.disk.fail_once_after(steps)
-    } else {
-      dog.disk.kill_after(steps, :up_to(32))
-    }
-
+    fault = [Fault.kill(steps), :power_cut(steps), :hiccup(steps)][kind]
+    fault.arm(edit dog.disk, if fault is :hiccup(_) { :nothing } else { :up_to(32) })
     var finished = true
     with Device = edit dog {
       gave_up = store.discard(findings[0]) catch :disk_failed {
@@ -35,7 +31,7 @@ fn try_each_step(disk: SimulatedDisk, loss: Loss, fault: Fault) {
     }
 
     expect finished == (dog.failed_calls == 0)
-    if fault is :power_cut { dog.disk.cut_power(steps) } else { dog.disk.restart() }
+    fault.end(edit dog.disk, steps)
     if finished { dog.disk.damage(0, 20) }
     with Device = edit dog {
       store = apiece.open(:newer)
@@ -59,7 +55,7 @@ test "a range's discard during a reversal happens wholly or not at all" {
     expect helpers.finish_sweep(edit store) fails :damaged(_)
   }
 
-  try_each_step(disk, lost_messages(996, 1032), each(Fault.all))
+  try_each_step(disk, lost_messages(996, 1032))
 }
 
 test "the discard of a value or of the free list happens wholly or not at all" {
@@ -79,5 +75,5 @@ test "the discard of a value or of the free list happens wholly or not at all" {
     damage_and_sync(at)
   }
 
-  try_each_step(disk, loss, each(Fault.all))
+  try_each_step(disk, loss)
 }

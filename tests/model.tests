@@ -4,16 +4,12 @@ import apiece { Batch, Release, Store }
 import random
 import apiece/device { Block, Device }
 import apiece/simulated { Landing, SimulatedDisk }
+import ./faults { Fault }
 import ./helpers { records_of }
 import ./watchdog { Watchdog, audit }
 
 type Model = Map<List<u8>, List<u8>>
 type Action = edit_some(u8, u8) | remove_range(u8, u8) | upgrade | reverse | sweep(u8)
-
-// The number is how many writes and syncs get through. After an outage the same Store carries on.
-// A double fault is a kill, and then a power cut during the next launch. A hiccup fails just one
-// call, which may be a read, and the same Store carries on.
-type Fault = no_fault | kill(u8) | power_cut(u8) | double(u8) | outage(u8) | hiccup(u8) | full_disk
 
 type World { dog: Watchdog, store: Store, model: Model, rng: random.Rng }
 
@@ -62,14 +58,7 @@ fn World.step(edit self, action: Action, fault: Fault) -> Bool {
   var after = copy @model, finished = true, is_refused = false
   status_before = @dog.status()
   batch = batch_for(action, edit after)
-  match fault {
-    :no_fault => {}
-    :kill(steps) | :power_cut(steps) | :double(steps) | :outage(steps) =>
-      @dog.disk.kill_after(steps, some_landing(edit @rng))
-    :hiccup(calls) => @dog.disk.fail_once_after(calls, some_landing(edit @rng))
-    :full_disk => @dog.disk.capacity = 0
-  }
-
+  fault.arm(edit @dog.disk, some_landing(edit @rng))
   @dog.blames_space = @rng.chance(0.5)
   (failed_calls, refused_writes) = (@dog.failed_calls, @dog.refused_writes)
   (reads, primary_before) = (@dog.disk.reads, @dog.disk.blocks[0])
@@ -123,14 +112,8 @@ fn launch(take disk: SimulatedDisk) -> (apiece.Status, helpers.Records) {
 }
 
 fn World.recover(edit self, fault: Fault, primary_before: Block) {
-  @dog.disk.capacity = u32.max_value()
   @dog.blames_space = false
-  if fault is :power_cut(_) {
-    @dog.disk.cut_power(@rng.below(1 << 30))
-  } else {
-    @dog.disk.restart()
-  }
-
+  fault.end(edit @dog.disk, @rng.below(1 << 30))
   if fault is :double(_) {
     @dog.disk.kill_after(@rng.below(5), some_landing(edit @rng))
     with Device = edit @dog {

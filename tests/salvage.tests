@@ -5,12 +5,13 @@ import apiece { Batch, Finding, Store }
 import random
 import apiece/device { Block, Device }
 import apiece/simulated { SimulatedDisk }
+import ./faults { Fault }
 import ./helpers { finish_sweep, records_of }
 import ./messages { covers, full_pass }
 import ./watchdog { Watchdog }
 
 type Model = Map<List<u8>, List<u8>>
-type Fault = no_fault | kill(u8) | power_cut(u8) | hiccup(u8)
+type DiscardFault = Fault where it is :no_fault | :kill(_) | :power_cut(_) | :hiccup(_)
 
 type Step =
   | put_some(u8)
@@ -21,7 +22,7 @@ type Step =
   | relaunch
   | damage
   | check(u8)
-  | discard(u8, Fault)
+  | discard(u8, DiscardFault)
 
 type Damage { at: u32, before: Block, after: Block }
 
@@ -161,27 +162,26 @@ fn World.check(edit self, allowance: Size) -> apiece.Report {
   report
 }
 
+// A discard takes few steps, so most drawn faults would come after it had ended.
+fn within_a_discard(fault: Fault) -> Fault {
+  match fault {
+    :kill(steps) => :kill(steps % 12)
+    :power_cut(steps) => :power_cut(steps % 12)
+    :hiccup(calls) => :hiccup(calls % 24)
+    else => fault
+  }
+}
+
 // Returns what the discard said, unless the fault stopped it.
 fn World.discard(edit self, found: Finding, fault: Fault) -> Bool? {
   failing = @failing_keys()
-  landing: simulated.Landing = :up_to(@rng.below(64))
-  match fault {
-    :no_fault => {}
-    :kill(steps) | :power_cut(steps) => @dog.disk.kill_after(steps % 12, landing)
-    :hiccup(calls) => @dog.disk.fail_once_after(calls % 24, landing)
-  }
-
+  within_a_discard(fault).arm(edit @dog.disk, :up_to(@rng.below(64)))
   var gave_up: Bool? = none
   with Device = edit @dog {
     { gave_up = @store.discard(found) } catch :disk_failed { expect fault is not :no_fault }
   }
 
-  if fault is :power_cut(_) {
-    @dog.disk.cut_power(@rng.below(1 << 30))
-  } else {
-    @dog.disk.restart()
-  }
-
+  fault.end(edit @dog.disk, @rng.below(1 << 30))
   if fault is not :no_fault { @relaunch() }
 
   left = @undamaged_records()
