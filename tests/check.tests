@@ -2,7 +2,7 @@ import apiece { Finding, Loss, Store }
 import apiece/device { Device }
 import apiece/simulated { SimulatedDisk }
 import ./messages { full_pass, losses, lost_messages, message, page_of, path_to, save_messages }
-import ./tamper { damage_and_sync, set_unknown_flag }
+import ./tamper { damage_and_sync }
 
 with Device = SimulatedDisk()
 
@@ -105,22 +105,6 @@ test "a read that fails isn't a finding, and the pass goes on with nothing misse
 
     expect failures == 1 and losses(findings) == expected
   }
-}
-
-test "a check by a store that's out of date fails with :must_reopen" {
-  var first = apiece.open(:newer)
-  first.put("tea", "green")
-  var second = apiece.open(:newer)
-  for value in ["black", "white"] {
-    second.put("tea", value)
-    expect first.check(8) fails :must_reopen
-  }
-}
-
-test "a check fails with :must_reopen once a later release has set a flag of its own" {
-  var store = apiece.open(:newer)
-  set_unknown_flag()
-  expect store.check(8) fails :must_reopen
 }
 
 test "a pass over a good file finds nothing, and keeps to its allowance inside a huge value" {

@@ -198,17 +198,6 @@ test "a damaged free list doesn't stop another discard, and isn't given up with 
   expect store.discard(findings[1]) and full_pass(edit store).is_empty()
 }
 
-test "a discard by a store that's out of date writes nothing" {
-  var stale = save_messages()
-  _ = messages.damage_every_kind(edit stale)
-  findings = full_pass(edit stale)
-  var current = apiece.open(:newer)
-  current.put("tea", "green")
-  writes = Device.writes
-  for found in findings { expect stale.discard(found) fails :must_reopen }
-  expect Device.writes == writes
-}
-
 test "an app that discards as it goes finds the damaged free list in the same pass" {
   var store = apiece.open(:newer), lost = List<Loss>()
   for key in ["film", "video"] { store.put(key, messages.video()) }

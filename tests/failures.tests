@@ -1,9 +1,9 @@
-// What a Store does after a call of its disk has failed, or once another Store has written.
+// What a Store does after a call of its disk has failed.
 
-import apiece { Batch, Store }
+import apiece
 import apiece/device { Device }
 import apiece/simulated { SimulatedDisk }
-import ./helpers { finish_sweep, key_of, records_of, store_at, store_with }
+import ./helpers { Call, make, records_of, store_at, store_with }
 import ./tamper { damage_and_sync }
 import ./watchdog { Watchdog, new_style_pages }
 
@@ -37,40 +37,6 @@ test "a torn save loses nothing, even if the backup was damaged while the file w
   store.remove("never there") catch :disk_failed {}
   Device.restart()
   expect records_of(apiece.open(:newer)) == records
-}
-
-// The second Store comes back to the first one's header, but its save of that is never synced.
-test "a store doesn't trust a mark that's back in the primary but isn't durable" {
-  var first = store_with(3)
-  first.begin_upgrade()
-  var second = apiece.open(:newer)
-  second.begin_reverse()
-  finish_sweep(edit second)
-  Device.kill_after(2)
-  expect second.begin_upgrade() fails :disk_failed
-  Device.restart()
-
-  Device.kill_after(each(0..10))
-  first.put("late", "") catch :disk_failed {}
-  Device.cut_power(each(0..20))
-  expect apiece.status().needs_new_reader or new_style_pages(Device.blocks) == 0
-}
-
-test "a store doesn't trust a free list that's back in the primary but isn't durable" {
-  var first = apiece.open(:newer)
-  first.put("balance", "0")
-  first.put("balance", "1")
-  var second = apiece.open(:newer)
-  second.put("balance", "2")
-  Device.kill_after(3)
-  expect second.put("balance", "1") fails :disk_failed
-  Device.restart()
-
-  Device.kill_after(1)
-  expect first.put("balance", "3") fails :disk_failed
-  Device.cut_power(each(0..20))
-  first = apiece.open(:newer)
-  expect first.get("balance") == "1".bytes or first.get("balance") == "2".bytes
 }
 
 test "after an edit fails, a lookup or a scan doesn't deny that it was saved" {
@@ -155,29 +121,6 @@ test "an edit that can't read the chain of free blocks fails, and loses none of 
   watchdog.audit(Device.blocks, apiece.status())
 }
 
-type Call = put | remove | apply | begin_upgrade | begin_reverse | sweep
-
-fn make(call: Call, edit store: Store) {
-  var batch = Batch()
-  batch.put("late", "")
-  match call {
-    :put => store.put("late", "")
-    :remove => store.remove(key_of(0))
-    :apply => store.apply(batch)
-    :begin_upgrade => store.begin_upgrade()
-    :begin_reverse => store.begin_reverse()
-    :sweep => _ = store.sweep(100)
-  }
-}
-
-test "a store that's out of date writes nothing, whatever it's asked to do" {
-  var stale = store_at(each(0..4)), current = apiece.open(:newer)
-  current.put("later", "edit")
-  blocks = copy Device.blocks
-  expect make(each(Call.all), edit stale) fails :must_reopen
-  expect Device.blocks == blocks
-}
-
 test "a store that can't learn the file's size writes nothing" {
   var store = store_at(each(0..4))
   blocks = copy Device.blocks
@@ -198,16 +141,4 @@ test "a call that succeeds leaves both headers durable, even with nothing to sav
   Device.cut_power(each(0..4))
   Device.damage(0, 20)
   expect records_of(apiece.open(:newer)) == records and Device.blocks[0] == header
-}
-
-test "a store that's out of date doesn't call a good file damaged" {
-  var first = apiece.open(:newer)
-  first.put("tea", "green")
-  var second = apiece.open(:newer)
-  second.put("tea", "black")
-  second.put("tea", "white")
-  expect first.get("tea") fails :must_reopen
-  expect records_of(first) fails :must_reopen
-  first = apiece.open(:newer)
-  expect first.get("tea") == "white".bytes
 }

@@ -63,3 +63,19 @@ pub fn file_checksum(blocks: [Block]) -> u32 {
   for block in blocks { checksum = crc.crc32(checksum, block) }
   checksum
 }
+
+// The calls that may write, apart from a discard, which needs a finding.
+pub type Call = put | remove | apply | begin_upgrade | begin_reverse | sweep
+
+pub fn make(call: Call, edit store: Store) {
+  var batch = Batch()
+  batch.put("late", "")
+  match call {
+    :put => store.put("late", "")
+    :remove => store.remove(key_of(0))
+    :apply => store.apply(batch)
+    :begin_upgrade => store.begin_upgrade()
+    :begin_reverse => store.begin_reverse()
+    :sweep => _ = store.sweep(100)
+  }
+}

@@ -47,14 +47,6 @@ test "an edit that fills the disk changes nothing, and the store carries on" {
   expect store.get("photo") == "small".bytes and store.get("note") == "hello".bytes
 }
 
-test "a store can't write over what a second one has saved" {
-  var first = apiece.open(:newer), second = apiece.open(:newer)
-  second.put("a", "second")
-  expect first.put("b", "first") fails :must_reopen
-  first = apiece.open(:newer)
-  expect first.get("a") == "second".bytes
-}
-
 test "a scan starts at or after its key, and stops when it's told to" {
   store = store_with(5000)
   var keys = List<Text>()

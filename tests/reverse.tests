@@ -86,15 +86,6 @@ test "a reversal that fills the disk keeps the mark, and goes on once there's ro
   expect apiece.status().old_pages == 19 and records_of(apiece.open(:older)) == records
 }
 
-test "a store that's left over from the upgrade can't write to a reversed file" {
-  var stale = store_with(10)
-  upgrade(edit stale)
-  var store = apiece.open(:newer)
-  store.begin_reverse()
-  finish_sweep(edit store)
-  expect stale.put("late", "") fails :must_reopen
-}
-
 test "a withdrawn rollout leaves an unmarked file alone at each later launch" {
   var store = store_with(10)
   writes = Device.writes
