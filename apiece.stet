@@ -8,7 +8,7 @@ import ./damage/pass { Place }
 import ./device { Block, Device }
 import ./file/blocks
 import ./file/draft { Draft }
-import ./file/header { Header, Stage, Unchecked }
+import ./file/header { Header, Stage, Unscrubbed }
 import ./file/problem
 import ./file/scrub
 import ./format/rows
@@ -117,7 +117,7 @@ pub unique type Store {
     }
   }
 
-  // A header without the mark reaches it only once the check for discarded pages has finished.
+  // A header without the mark reaches it only once the scrub has finished.
   claim every pub method {
     before Device.write(at, block) {
       if at <= 1 and old @saved.is_marked() and not header.has_mark(block) {
@@ -126,15 +126,15 @@ pub unique type Store {
     }
   }
 
-  // The check for discarded pages covers the whole file as the upgrade left it, unless that was
-  // unused. Only the check itself moves it on, and only another upgrade starts it again.
+  // The scrub covers the whole file as the upgrade left it, unless that was unused. Only the scrub
+  // itself moves it on, and only another upgrade starts it again.
   claim every pub method {
     before Header.save(next) {
       next.stage == old @saved.stage
         or next.stage is :upgrading
-        or (old @saved.stage is :upgrading and is_all_unchecked(next.stage))
+        or (old @saved.stage is :upgrading and is_all_unscrubbed(next.stage))
         or was_scrubbed(old @saved, next.stage)
-        or (next.stage is :unused and (old @saved).is_clean())
+        or (next.stage is :unused and (old @saved).rules_out_new_pages())
         or (next.is_marked() and is_still_unused(old @saved))
     }
   }
@@ -177,11 +177,11 @@ spec fn keeps_mark(stage: Stage, at: u32, block: Block) -> Bool {
     or (block[0] != 'N' and header.has_mark(block) == (stage is not :old_only))
 }
 
-spec fn is_all_unchecked(stage: Stage) -> Bool {
+spec fn is_all_unscrubbed(stage: Stage) -> Bool {
   last Device.size returned :blocks(size)
-    and stage is :reversing(unchecked)
-    and unchecked.first == 2
-    and unchecked.end == size
+    and stage is :reversing(unscrubbed)
+    and unscrubbed.first == 2
+    and unscrubbed.end == size
 }
 
 spec fn was_scrubbed(saved: Header, stage: Stage) -> Bool {
@@ -276,7 +276,9 @@ pub fn Store.begin_upgrade(edit self) fails Problem uses Device {
 
   // The upgrade is unused if the file had no new-style page, and calling this again keeps it so.
   claim before Header.save(next) {
-    if (old @saved).is_clean() or was_found_unused(old @saved) { next.is_clean() }
+    if (old @saved).rules_out_new_pages() or was_found_unused(old @saved) {
+      next.rules_out_new_pages()
+    }
   }
 
   // It touches no page, so the file's size makes no difference.
@@ -284,9 +286,9 @@ pub fn Store.begin_upgrade(edit self) fails Problem uses Device {
   claim before Device.write(at, _) { at <= 1 }
 
   if @release is :older { fail :needs_newer_release }
-  _ = @check_is_current()
+  _ = @mend_header()
   if @saved.stage is :upgrading { return @save_stage(:upgrading) }
-  next = Header { ..@saved, stage: if @saved.is_clean() { :unused } else { :upgrading } }
+  next = Header { ..@saved, stage: if @saved.rules_out_new_pages() { :unused } else { :upgrading } }
 
   // Both copies are made durable, so that the mark survives damage to either.
   next.settle() catch cause { fail problem.when_saving(cause) }
@@ -301,29 +303,29 @@ pub fn Store.begin_reverse(edit self) fails Problem uses Device {
   claim if succeeds { @saved.stage is not :upgrading }
   claim @saved == Header { ..old @saved, stage: @saved.stage }
 
-  // An unused upgrade leaves nothing to convert or check, and calling this again keeps it so.
-  claim if succeeds and (was_found_unused(old @saved) or (old @saved).is_clean()) {
-    @saved.is_clean()
+  // An unused upgrade leaves nothing to convert or scrub, and calling this again keeps it so.
+  claim if succeeds and (was_found_unused(old @saved) or (old @saved).rules_out_new_pages()) {
+    @saved.rules_out_new_pages()
   }
 
   // It touches no page, so the file's size makes no difference.
   claim before Device.read(at, _) { at <= 1 }
   claim before Device.write(at, _) { at <= 1 }
 
-  stage = @check_is_current()
+  stage = @mend_header()
   if @saved.stage is not :upgrading { return @save_stage(@saved.stage) }
 
   // This asks the device, since a killed change can leave pages past the blocks that we know of.
   end = header.FileSize.of(blocks.count()) else fail :damaged(0)
   first: u32 = if stage is :unused { end } else { header.first_page }
-  @save_stage(:reversing(Unchecked { first, end }))
+  @save_stage(:reversing(Unscrubbed { first, end }))
 }
 
 pub type Progress = more | done
 
 // Does a little of the upgrade or the reversal, for an app that's idle, and saves it. It converts
-// at most `allowance` pages. Once a reversal has converted them all, it checks that many blocks
-// instead.
+// at most `allowance` pages. Once a reversal has converted them all, it scrubs that many blocks
+// instead, which erases the new-style pages that were left behind in them.
 pub fn Store.sweep(edit self, allowance: Size) -> Progress fails Problem uses Device {
   // When a reversal says that it's done, the older release can open the file.
   claim if succeeds and old @saved.stage is :reversing(_) {
@@ -332,22 +334,24 @@ pub fn Store.sweep(edit self, allowance: Size) -> Progress fails Problem uses De
 
   claim if old @saved.is_marked() and not @saved.is_marked() { @saved.new_pages() == 0 }
 
-  // With nothing to convert or check, one sweep clears the mark, and touches no page.
-  claim before Device.read(at, _) { at <= 1 or not (old @saved).is_clean() }
-  claim before Device.write(at, _) { at <= 1 or not (old @saved).is_clean() }
-  claim if succeeds and allowance > 0 and (old @saved).is_clean() {
+  // With nothing to convert or scrub, one sweep clears the mark, and touches no page.
+  claim before Device.read(at, _) { at <= 1 or not (old @saved).rules_out_new_pages() }
+  claim before Device.write(at, _) { at <= 1 or not (old @saved).rules_out_new_pages() }
+  claim if succeeds and allowance > 0 and (old @saved).rules_out_new_pages() {
     result is :done and @saved == Header { ..old @saved, stage: :old_only }
   }
 
-  // It either converts pages or checks blocks, and no more of them than its allowance.
-  claim if succeeds { convert.leaves_read() + scrub.clean.calls.size <= allowance }
+  // It either converts pages or scrubs blocks, and no more of them than its allowance.
+  claim if succeeds {
+    convert.leaves_read() + scrub.erase_if_new_style.calls.size <= allowance
+  }
 
   // When an upgrade says that it's done, no old-style page is counted.
   claim if succeeds and old @saved.stage is :upgrading {
     (result is :done) == (@saved.old_pages() == 0)
   }
 
-  _ = @check_is_current()
+  _ = @mend_header()
   if allowance > 0 and @unconverted_root() is some(root) {
     @use_upgrade()
     var draft = Draft(@saved)
@@ -368,7 +372,7 @@ fn Store.unconverted_root(self) -> Node? {
 }
 
 pub fn Store.get(edit self, key: [u8]) -> List<u8>? fails Problem uses Device {
-  @check_can_read()
+  @prepare_to_read()
   lookup.get(edit @cache, try node.root_of(@saved), key) catch cause { fail @explain(cause) }
 }
 
@@ -376,7 +380,7 @@ pub fn Store.get(edit self, key: [u8]) -> List<u8>? fails Problem uses Device {
 // true.
 pub fn Store.scan<E>(self, start: [u8], visit: fn([u8], [u8]) -> Bool fails E) fails Problem | E
     uses Device {
-  @check_can_read()
+  @prepare_to_read()
   root = node.root_of(@saved) else return
   _ = lookup.scan(root, start, visit) catch Problem(cause) { fail @explain(cause) }
 }
@@ -405,7 +409,7 @@ fn Store.change(edit self, changes: [Change]) fails Problem {
     if block[0] == 'N' { was_used_in_both_copies(old @saved) }
   }
 
-  // No edit sets a reversal's check back.
+  // No edit sets a reversal's scrub back.
   claim @saved.stage == old @saved.stage
 
   // The tree that's saved is the one that these changes made from the last.
@@ -417,7 +421,7 @@ fn Store.change(edit self, changes: [Change]) fails Problem {
 
   if changes.any(change => change.key.size > max_key_size) { fail :key_too_long }
   if changes.is_empty() { return }
-  _ = @check_is_current()
+  _ = @mend_header()
   @use_upgrade()
   var draft = Draft(@saved)
   root = update.apply(edit draft, node.root_of(@saved), changes)
@@ -461,7 +465,7 @@ pub fn Store.discard(edit self, found: Finding) -> Bool fails Problem uses Devic
   claim if found.loss is :free_list { node.root_of(@saved) == node.root_of(old @saved) }
   claim @saved.stage == old @saved.stage
 
-  _ = @check_is_current()
+  _ = @mend_header()
   if @saved.may_be_unused() and not @would_give_up(found) {
     @save_stage(@saved.stage)
     return false
@@ -489,7 +493,7 @@ fn Store.use_upgrade(self) fails Problem {
 // The disk has another header if a save failed partway but took effect, or if a second Store has
 // written. A write that went by ours could then overwrite live pages, or miss a change of the mark.
 // This returns the stage on the disk, which is ours unless the upgrade is unused.
-fn Store.check_is_current(edit self) -> Stage fails Problem {
+fn Store.mend_header(edit self) -> Stage fails Problem {
   claim @saved == old @saved and @release == old @release and @place == old @place
   claim before Device.write(at, block) { at <= 1 and keeps_mark(old @saved.stage, at, block) }
   claim before Device.write(_, _) { was_found_on_disk(old @saved) }
@@ -519,7 +523,7 @@ fn Store.check_is_current(edit self) -> Stage fails Problem {
 }
 
 // A read only begins with the header after a failed save, so that most lookups read just one block.
-fn Store.check_can_read(self) fails Problem {
+fn Store.prepare_to_read(self) fails Problem {
   if @last_save_failed and header.load().as_used() != @saved { fail :must_reopen }
 }
 

@@ -38,8 +38,8 @@ pub spec fn no_read_failed() -> Bool {
   every Device.read(_, _) returned answer { answer is :done | :past_the_end | :lost }
 }
 
-// Returns none if the device has lost the block.
-pub fn read_unchecked(at: u32) -> Block? fails Problem {
+// Reads a block without comparing it with any checksum. Returns none if the device has lost it.
+pub fn read_raw(at: u32) -> Block? fails Problem {
   var block: Block = [0; block_size]
   match Device.read(at, edit block) {
     :done => block
@@ -52,7 +52,7 @@ pub fn read_unchecked(at: u32) -> Block? fails Problem {
 pub fn follow(link: Link) -> Block fails Problem {
   claim if succeeds { crc.crc32c(0, result) == link.checksum }
 
-  block = read_unchecked(link.at) else fail :damaged(link.at)
+  block = read_raw(link.at) else fail :damaged(link.at)
   if link_to(link.at, block) != link { fail :damaged(link.at) }
   block
 }

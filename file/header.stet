@@ -4,7 +4,7 @@
 //    0  magic
 //    8  u32 CRC-32C of the rest of the block
 //   12  u32 feature flags
-//   16  u32 first block that a reverse sweep has yet to check, or 1 if an upgrade is unused
+//   16  u32 first block that a reverse sweep has yet to scrub, or 1 if an upgrade is unused
 //   20  u32 height of the tree
 //   24  the root: link, u32 old-style pages, u32 new-style pages
 //   40  u32 first block that has never been used
@@ -34,12 +34,12 @@ const reversing_flag: u32 = 2
 
 // `unused` is an upgrade that has yet to write a new-style page. It has no flag of its own, so an
 // earlier version of this package takes it for `upgrading`, and saves it as that before it writes.
-pub type Stage = old_only | unused | upgrading | reversing(Unchecked)
+pub type Stage = old_only | unused | upgrading | reversing(Unscrubbed)
 
 // The blocks `first..end` may still have a discarded new-style page. The end is the file's size
 // when the reversal began, which earlier versions of this package didn't save. After an unused
 // upgrade, `first` is that size too.
-pub data Unchecked { first: u32, end: FileSize? }
+pub data Unscrubbed { first: u32, end: FileSize? }
 
 // In blocks. A file that has a header isn't empty, so on the disk 0 stands for none.
 pub type FileSize = u32 where it > 0
@@ -73,11 +73,11 @@ pub fn Header.old_pages(self) -> u32 { @root?.old_pages else 0 }
 pub fn Header.new_pages(self) -> u32 { @root?.new_pages else 0 }
 
 // Whether it's known that no block has a new-style page, not even one that nothing counts.
-pub fn Header.is_clean(self) -> Bool {
+pub fn Header.rules_out_new_pages(self) -> Bool {
   @new_pages() == 0 and match @stage {
     :old_only | :unused => true
     :upgrading => false
-    :reversing(unchecked) => unchecked.end == unchecked.first
+    :reversing(unscrubbed) => unscrubbed.end == unscrubbed.first
   }
 }
 
@@ -132,9 +132,9 @@ spec fn holds_stage(bytes: [u8], end_bytes: [u8], stage: Stage) -> Bool {
     :unused => bytes.load_le32(0) == 1 and bytes.load_le32(4) == 1 and end_bytes.load_le32(0) == 0
     :upgrading =>
       bytes.load_le32(0) == 1 and bytes.load_le32(4) == 0 and end_bytes.load_le32(0) == 0
-    :reversing(unchecked) => bytes.load_le32(0) == 3
-      and bytes.load_le32(4) == unchecked.first
-      and end_bytes.load_le32(0) == (unchecked.end else 0)
+    :reversing(unscrubbed) => bytes.load_le32(0) == 3
+      and bytes.load_le32(4) == unscrubbed.first
+      and end_bytes.load_le32(0) == (unscrubbed.end else 0)
   }
 }
 
@@ -185,8 +185,8 @@ fn store_stage(edit bytes: [u8], edit end_bytes: [u8], stage: Stage) {
     :old_only => (u32(0), u32(0), u32(0))
     :unused => (needs_new_reader_flag, u32(1), u32(0))
     :upgrading => (needs_new_reader_flag, u32(0), u32(0))
-    :reversing(unchecked) =>
-      (needs_new_reader_flag | reversing_flag, unchecked.first, unchecked.end else 0)
+    :reversing(unscrubbed) =>
+      (needs_new_reader_flag | reversing_flag, unscrubbed.first, unscrubbed.end else 0)
   }
 
   bytes.store_le32(0, flags)
@@ -234,7 +234,7 @@ fn decode(block: Block, at: u32) -> Header fails Problem {
     if written.is_sound() and written.is_laid_out_in(block) { succeeds and result == written }
   }
 
-  unchecked = Unchecked { first: block.load_le32(16), end: FileSize.of(block.load_le32(4056)) }
+  unscrubbed = Unscrubbed { first: block.load_le32(16), end: FileSize.of(block.load_le32(4056)) }
   stage: Stage = match block.load_le32(12) {
     0 => :old_only
     flags if flags == needs_new_reader_flag => if block.load_le32(16) == 1 {
@@ -242,7 +242,7 @@ fn decode(block: Block, at: u32) -> Header fails Problem {
     } else {
       :upgrading
     }
-    flags if flags == (needs_new_reader_flag | reversing_flag) => :reversing(unchecked)
+    flags if flags == (needs_new_reader_flag | reversing_flag) => :reversing(unscrubbed)
     else => fail :needs_newer_release
   }
 
@@ -294,18 +294,18 @@ pub fn load(is_launch: Bool = false) -> Header fails Problem {
 
   size = blocks.count()
   if size == 0 { return Header {} }
-  first = blocks.read_unchecked(primary)
+  first = blocks.read_raw(primary)
   if first is some(block) and is_intact(block) { return decode(block, primary) }
   if size == 1 {
     only = first else fail :damaged(primary)
     if is_torn_creation(only) { return Header {} } else { fail :not_a_store }
   }
 
-  second = blocks.read_unchecked(backup)
+  second = blocks.read_raw(backup)
 
   // No page starts like a header. If the third block does, it's the backup of a store that begins
   // at the second, inside some other file.
-  if is_launch and size > first_page and blocks.read_unchecked(first_page) is some(third) {
+  if is_launch and size > first_page and blocks.read_raw(first_page) is some(third) {
     if third.starts_with(magic) { fail :not_a_store }
   }
 
@@ -335,7 +335,7 @@ pub fn Header.is_in_both(self) -> Bool fails Problem {
   claim if succeeds { blocks.no_read_failed() }
 
   block = @encode()
-  blocks.count() >= first_page and [primary, backup].all(at => blocks.read_unchecked(at) == block)
+  blocks.count() >= first_page and [primary, backup].all(at => blocks.read_raw(at) == block)
 }
 
 // Whether a write puts this header, with its mark if it has one, in one of the header's two places.

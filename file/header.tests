@@ -1,7 +1,7 @@
 import ../simulated { SimulatedDisk }
 
 const sample = Header {
-  stage: :reversing(Unchecked { first: 7, end: none }),
+  stage: :reversing(Unscrubbed { first: 7, end: none }),
   root: Child { link: Link { at: 5, checksum: 99 }, old_pages: 3, new_pages: 4 },
   height: 1,
   free: FreeBlocks { end: 20, listed: [9, 8], more: Link { at: 6, checksum: 98 } },
@@ -35,7 +35,7 @@ test "a header's bytes are as documented" {
 
 test "a reversal's end comes after the longest list of free blocks" {
   header = Header {
-    stage: :reversing(Unchecked { first: 7, end: 71 }),
+    stage: :reversing(Unscrubbed { first: 7, end: 71 }),
     free: FreeBlocks { listed: List.filled(max_listed_free, u32(9)) },
   }
 

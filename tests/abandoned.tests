@@ -70,7 +70,7 @@ fn App.make(edit self, call: Call) {
 }
 
 // Having no good header is the only harm that's allowed.
-fn App.check_power_cut(self, seed: Int) {
+fn App.expect_records_after_power_cut(self, seed: Int) {
   var disk = copy @dog.disk
   disk.cut_power(seed)
   with Device = edit disk {
@@ -91,7 +91,7 @@ test "a file that opens has its records, wherever the three puts fail" {
     app.make(:put)
     app.dog.disk.kill_after(third)
     app.make(:put)
-    for seed in 40..43 { app.check_power_cut(seed) }
+    for seed in 40..43 { app.expect_records_after_power_cut(seed) }
   }
 }
 
@@ -117,7 +117,7 @@ test "a file that opens has its records, after any failed calls and damaged head
       if rng.chance(0.1) { disk.lose(victim) }
     }
 
-    app.check_power_cut(rng.below(1 << 30))
+    app.expect_records_after_power_cut(rng.below(1 << 30))
   }
 }
 

@@ -68,7 +68,7 @@ test "an edit that was saved doesn't fail with :disk_full" {
   with Device = edit dog { expect records_of(apiece.open(:newer)).size == 1 }
 }
 
-test "a sweep that can't check or erase a block keeps the mark, and comes back to that block" {
+test "a sweep that can't read or erase a block keeps the mark, and comes back to that block" {
   var store = apiece.open(:newer)
   store.begin_upgrade()
   store.put("a", "1")

@@ -45,7 +45,7 @@ pub fn finish_sweep(edit store: Store, allowance: Size = 8) {
   panic("the sweep doesn't end")
 }
 
-// A store that's in the old format, upgrading, reversing, or checking for discarded pages.
+// A store that's in the old format, upgrading, reversing, or scrubbing.
 pub fn store_at(phase: Int) -> Store {
   var store = store_with(40)
   if phase >= 1 {

@@ -77,7 +77,7 @@ fn World.step(edit self, action: Action, fault: Fault) -> Bool {
   if fault is :full_disk { expect finished or is_refused }
 
   // An empty batch doesn't touch the disk, so it can't settle what an earlier failure left.
-  if finished and @dog.disk.reads > reads { @check_either_header_is_enough() }
+  if finished and @dog.disk.reads > reads { @expect_either_header_is_enough() }
   @recover(fault, primary_before)
   records = with Device = edit @dog { records_of(@store) }
   found = Map.of_pairs(records)
@@ -99,7 +99,7 @@ fn perform(edit store: Store, action: Action, batch: Batch) {
 }
 
 // A power cut, and then damage to one copy of the header, changes no record, flag or count.
-fn World.check_either_header_is_enough(edit self) {
+fn World.expect_either_header_is_enough(edit self) {
   var harmed = copy @dog.disk
   harmed.cut_power(@rng.below(1 << 30))
   harmed.damage(u32(@rng.below(2)), @rng.below(64))
@@ -124,7 +124,7 @@ fn World.recover(edit self, fault: Fault, primary_before: Block) {
   }
 
   if fault is :outage(_) | :hiccup(_) {
-    @check_reads_match_a_launch()
+    @expect_reads_match_a_launch()
 
     // Here the Store must still be current. A sweep would sync what the next fault should meet.
     if @dog.disk.blocks[0] == primary_before { return }
@@ -142,7 +142,7 @@ fn World.recover(edit self, fault: Fault, primary_before: Block) {
 }
 
 // A Store either refuses to read, or shows what the next launch would.
-fn World.check_reads_match_a_launch(edit self) {
+fn World.expect_reads_match_a_launch(edit self) {
   var scratch = copy @dog.disk
   records = with Device = edit scratch { records_of(apiece.open(:newer)) }
   on_disk = Map.of_pairs(records)
@@ -159,17 +159,17 @@ fn World.check_reads_match_a_launch(edit self) {
 
 // Looks up every key, and then withdraws the rollout and does so again as the older release.
 fn World.finish(edit self) {
-  @check_lookups(:newer)
+  @expect_lookups(:newer)
   with Device = edit @dog {
     @store.begin_reverse()
     helpers.finish_sweep(edit @store, 64)
   }
 
   @dog.disk.cut_power(@rng.below(1 << 30))
-  @check_lookups(:older)
+  @expect_lookups(:older)
 }
 
-fn World.check_lookups(edit self, release: Release) {
+fn World.expect_lookups(edit self, release: Release) {
   with Device = edit @dog {
     if release is :older { @store = apiece.open(release) }
     for n in 0..256 { expect @store.get(key_of(n)) == @model.get(key_of(n)) }
@@ -277,5 +277,5 @@ test "a reversal ends in time, whatever is edited" (
     if world.step(:sweep(allowance), fault) { sweeps_left -= 1 }
   }
 
-  world.check_lookups(:older)
+  world.expect_lookups(:older)
 }

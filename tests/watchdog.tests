@@ -1,4 +1,5 @@
-// Checks on a file's raw bytes. They go by the documented format, and share no code with the store.
+// Assertions about a file's raw bytes. They go by the documented format, and share no code with the
+// store.
 
 import apiece
 import crc
@@ -10,7 +11,7 @@ fn has_mark(header: Block) -> Bool { header[12] % 2 == 1 }
 pub fn is_unused(header: Block) -> Bool { header[12] == 1 and header.load_le32(16) == 1 }
 
 // Whether a launch from this header would clear the mark without looking at any block.
-fn skips_check(header: Block) -> Bool {
+fn skips_scrub(header: Block) -> Bool {
   is_unused(header) or (header[12] == 3 and header.load_le32(16) == header.load_le32(4056))
 }
 
@@ -19,7 +20,7 @@ pub fn is_intact(header: Block) -> Bool { header.load_le32(8) == crc.crc32c(0, h
 // How many blocks hold a new-style page, whether or not anything leads to it.
 pub fn new_style_pages(blocks: [Block]) -> Int { blocks.count(block => is_new_style(block)) }
 
-// A disk that checks at every write that it keeps the two rules about the mark, never has both a
+// A disk that asserts at every write that it keeps the two rules about the mark, never has both a
 // new-style page and a header that says there is none, and harms no block in use. Any write
 // may become durable at once, so this covers every moment at which the power could fail.
 pub data Watchdog {
@@ -57,11 +58,11 @@ pub Watchdog is Device {
     if is_new_style(block) {
       for header in [u32(0), 1] {
         expect has_mark(@disk.durable(header)) and has_mark(@disk.blocks[header])
-        expect not skips_check(@disk.durable(header)) and not skips_check(@disk.blocks[header])
+        expect not skips_scrub(@disk.durable(header)) and not skips_scrub(@disk.blocks[header])
       }
     }
 
-    if at < 2 and (not has_mark(block) or skips_check(block)) {
+    if at < 2 and (not has_mark(block) or skips_scrub(block)) {
       for other, contents in @disk.blocks {
         expect not is_new_style(contents) and not is_new_style(@disk.durable(u32(other)))
       }
@@ -119,13 +120,14 @@ pub fn Watchdog.status(self) -> apiece.Status {
   with Device = edit scratch { apiece.status() }
 }
 
-// Checks that the counts are true, and that each block has exactly one owner, or else is in `lost`.
+// Expects that the counts are true, and that each block has exactly one owner, or else is in
+// `lost`.
 pub fn audit(blocks: [Block], status: apiece.Status, lost: [u32] = []) {
   all = List.filled_by(blocks[0].load_le32(40), at => u32(at))
   expect (audit_counts(blocks, status) + lost).sorted() == all
 }
 
-// Checks that the counts are true, and returns each block once for each of its owners.
+// Expects that the counts are true, and returns each block once for each of its owners.
 pub fn audit_counts(blocks: [Block], status: apiece.Status) -> List<u32> {
   header = blocks[0]
   var owned: List<u32> = [0, 1]
