@@ -98,17 +98,17 @@ fn Walk.pass_range(edit self, keys: KeyRange) {
 
 // Returns false if the allowance ran out first.
 fn Walk.check_value(edit self, key: [u8], first: Link) -> Bool fails Problem {
-  var start = first
-  if @place is :in_value(paused_key, trail) and paused_key == key {
-    if trail.first != first { return true }
-    start = trail.next
+  resumed: Trail? = if @place is :in_value(paused_key, trail) and paused_key == key {
+    trail
+  } else {
+    none
   }
 
-  outcome = @check_chain(start, chain.read_block)
+  outcome = @check_chain(first, resumed, chain.read_block)
   match outcome {
-    :intact => {}
+    :intact | :skipped => {}
     :damaged => @findings.push(finding.of_value(key))
-    :paused(next) => @place = :in_value(key, Trail { first, next })
+    :paused(trail) => @place = :in_value(key, trail)
   }
 
   outcome is not :paused(_)
@@ -117,39 +117,37 @@ fn Walk.check_value(edit self, key: [u8], first: Link) -> Bool fails Problem {
 fn Walk.check_free_list(edit self, head: Link?) fails Problem {
   claim if succeeds { Device.read.calls.size <= old @remaining }
 
-  before = replace(edit @place, :finished)
+  resumed: Trail? = if @place is :in_free_list(trail) { trail } else { none }
+  @place = :finished
   first = head else return
-  var start = first
-  if before is :in_free_list(trail) {
-    if trail.first != first { return }
-    start = trail.next
-  }
-
-  match @check_chain(start, draft.read_free_list) {
-    :intact => {}
+  match @check_chain(first, resumed, draft.read_free_list) {
+    :intact | :skipped => {}
     :damaged => @findings.push(finding.of_free_list())
 
     // Discarding these findings may change the chain, so the next call takes it from the top.
     :paused(_) if not @findings.is_empty() => @place = :at_free_list
-    :paused(next) => @place = :in_free_list(Trail { first, next })
+    :paused(trail) => @place = :in_free_list(trail)
   }
 }
 
-type Outcome = intact | damaged | paused(Link)
+type Outcome = intact | skipped | damaged | paused(Trail)
 
+// Checks the chain that starts at `first`, or the rest of it if an earlier call paused there.
 fn Walk.check_chain(
   edit self,
-  start: Link,
+  first: Link,
+  resumed: Trail?,
   read_block: fn(Link, edit List<u8>) -> Link? fails Problem,
 ) -> Outcome fails Problem {
-  var next: Link? = start, payload = List<u8>()
-  while next is some(link) {
-    if not @spend() { return :paused(link) }
-    next = read_block(link, edit payload) catch :damaged(_) { return :damaged }
-    payload.clear()
-  }
+  if resumed is some(trail) and trail.first != first { return :skipped }
+  var outcome = Outcome.intact
+  damage = chain.walk(resumed?.next else first, (link, edit payload) => {
+    if @spend() { return read_block(link, edit payload) }
+    outcome = :paused(Trail { first, next: link })
+    none
+  })
 
-  :intact
+  if damage is none { outcome } else { :damaged }
 }
 
 // Takes one block from the allowance, if it has any left.

@@ -56,3 +56,16 @@ pub fn read_block(link: Link, edit into: List<u8>) -> Link? fails Problem {
   into.extend(block[payload_start..payload_start + size])
   blocks.load_link(block, 4)
 }
+
+// Goes along a chain, and returns its first damaged block, if it comes to one. `step` is given each
+// link, and an empty list to read that block into. It returns the next link, or none to stop.
+pub fn walk(first: Link?, step: fn(Link, edit List<u8>) -> Link? fails Problem) -> u32?
+    fails Problem {
+  var next = first, payload = List<u8>()
+  while next is some(link) {
+    next = step(link, edit payload) catch :damaged(at) { return at }
+    payload.clear()
+  }
+
+  none
+}

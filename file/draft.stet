@@ -59,20 +59,19 @@ pub fn Draft.release(edit self, link: Link) { @released.push(link.at) }
 // If the chain of free blocks is damaged, gives up the lists from the damage on, and returns true.
 // The earlier ones link to the damage, so they're taken out for `finish` to write again.
 pub fn Draft.discard_damaged_free_list(edit self) -> Bool fails Problem {
-  var traced = List<u32>(), visited = List<u32>(), payload = List<u8>(), next = @free.more
-  while next is some(link) {
+  var traced = List<u32>(), visited = List<u32>()
+  damage = chain.walk(@free.more, (link, edit payload) => {
     visited.push(link.at)
-    next = read_free_list(link, edit payload) catch :damaged(_) {
-      @free.more = none
-      @free.listed.extend(traced)
-      @released.extend(visited)
-      return true
-    }
-
+    next = read_free_list(link, edit payload)
     traced.extend(payload.load_le32s(at => at))
-  }
+    next
+  })
 
-  false
+  if damage is none { return false }
+  @free.more = none
+  @free.listed.extend(traced)
+  @released.extend(visited)
+  true
 }
 
 // Returns what will be free after the commit. What the header has no room for goes to the chain.

@@ -36,20 +36,14 @@ pub fn store(edit draft: Draft, value: [u8], edit cell: List<u8>) fails Problem 
 // Replaces `value` with that of a cell from the leaf in block `leaf`.
 pub fn load(cell: [u8], leaf: u32, edit value: List<u8>) fails Problem {
   value.clear()
-  var next = chain_of(cell, leaf)
-  if next is none { value.extend(cell[1..]) }
-  while next is some(link) { next = chain.read_block(link, edit value) }
+  first = chain_of(cell, leaf) else return value.extend(cell[1..])
+  damage = chain.walk(first, (link, _) => chain.read_block(link, edit value))
+  if damage is some(at) { fail :damaged(at) }
 }
 
 // Whether any block of a value is damaged.
 pub fn is_damaged(cell: [u8], leaf: u32) -> Bool fails Problem {
-  var next = chain_of(cell, leaf), payload = List<u8>()
-  while next is some(link) {
-    next = chain.read_block(link, edit payload) catch :damaged(_) { return true }
-    payload.clear()
-  }
-
-  false
+  chain.walk(chain_of(cell, leaf), chain.read_block) is not none
 }
 
 // Frees the blocks of a value that's replaced or removed. A damaged block is freed too, but its
@@ -58,12 +52,10 @@ pub fn release(edit draft: Draft, cell: [u8], leaf: u32) fails Problem {
   // A read that fails isn't taken for damage.
   claim if succeeds { blocks.no_read_failed() }
 
-  var next = chain_of(cell, leaf), payload = List<u8>()
-  while next is some(link) {
+  _ = chain.walk(chain_of(cell, leaf), (link, edit payload) => {
     draft.release(link)
-    next = chain.read_block(link, edit payload) catch :damaged(_) { none }
-    payload.clear()
-  }
+    chain.read_block(link, edit payload)
+  })
 }
 
 // The first block of a large value, or none for a value that's in the cell itself.
