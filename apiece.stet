@@ -185,7 +185,7 @@ spec fn is_all_unscrubbed(stage: Stage) -> Bool {
 }
 
 spec fn was_scrubbed(saved: Header, stage: Stage) -> Bool {
-  any scrub.advance(checked, _) returned reached { checked == saved and reached == stage }
+  any scrub.advance(given, _) returned reached { given == saved and reached == stage }
 }
 
 spec fn was_found_on_disk(saved: Header) -> Bool {

@@ -6,6 +6,7 @@ import ./device
 import ./format/page { Kind }
 import ./format/rows { Malformed, Rows }
 import ./simulated
+import ./tree/node
 
 // Whatever rows are split among pages of any kind, reading those pages gives the same rows.
 pub fn written_and_read(kind: Kind, source: Rows) -> Rows fails Malformed {
@@ -13,7 +14,7 @@ pub fn written_and_read(kind: Kind, source: Rows) -> Rows fails Malformed {
   claim never panics
 
   var read_back = Rows()
-  portions = page.split(kind, source)
+  portions = node.split(kind, source)
   for i, portion in portions {
     invariant read_back.items() == source.items()[..portions[..i].last()?.end else 0]
 

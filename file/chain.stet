@@ -23,7 +23,7 @@ spec fn holds(block: Block, payload: [u8], next: Link?) -> Bool {
     and appears_at(block, payload, payload_start)
 }
 
-pub fn encode(payload: [u8], next: Link?, stamp: u32 = 0) -> Block {
+pub fn encode(payload: [u8], next: Link?) -> Block {
   require payload.size <= max_payload
 
   // Whatever its payload, it can't be mistaken for a new-style page.
@@ -32,9 +32,20 @@ pub fn encode(payload: [u8], next: Link?, stamp: u32 = 0) -> Block {
 
   var block: Block = [0; block_size]
   block.store_le16(2, u16(payload.size))
-  if next is none { block.store_le32(8, stamp) } else { blocks.store_link(edit block, 4, next) }
+  blocks.store_link(edit block, 4, next)
   block[payload_start..payload_start + payload.size].copy_from(payload)
   block[0] = tag
+  block
+}
+
+// Encodes a chain's last block, with a stamp in place of the checksum of a next one.
+pub fn encode_last(payload: [u8], stamp: u32) -> Block {
+  require payload.size <= max_payload
+  claim not page.is_new_style(result)
+  claim holds(result, payload, none)
+
+  var block = encode(payload, none)
+  block.store_le32(8, stamp)
   block
 }
 

@@ -7,7 +7,7 @@ test "a chain's bytes, and the checksum in a link to it, are as documented" {
   block = encode("hi", Link { at: 5, checksum: 258 })
   expect block.starts_with(['C', 0, 2, 0, 5, 0, 0, 0, 2, 1, 0, 0, 'h', 'i', 0])
   expect blocks.link_to(2, block).checksum == 0xd84678c0
-  expect encode("hi", none, stamp: 258).starts_with(['C', 0, 2, 0, 0, 0, 0, 0, 2, 1, 0, 0, 'h'])
+  expect encode_last("hi", stamp: 258).starts_with(['C', 0, 2, 0, 0, 0, 0, 0, 2, 1, 0, 0, 'h'])
 }
 
 test "a block with the wrong tag or too large a payload is damage" {

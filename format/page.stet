@@ -112,8 +112,9 @@ pub fn is_sparse(source: Rows) -> Bool {
 }
 
 // Shares rows among pages. All but the last two are full. Those are evened out, or a page that
-// overflows by one row would leave a full page to overflow again at the next edit.
-pub fn split(kind: Kind, source: Rows) -> List<Portion> {
+// overflows by one row would leave a full page to overflow again at the next edit. Pages don't know
+// how a cell holds its value, so the caller says which cells are sealed.
+pub fn split(kind: Kind, source: Rows, is_sealed_cell: pure fn([u8]) -> Bool) -> List<Portion> {
   claim cover(result, source.count())
   claim every portion in result { portion.fits(kind, source.items()) }
   claim never panics
@@ -126,15 +127,16 @@ pub fn split(kind: Kind, source: Rows) -> List<Portion> {
       portion.fits(kind, source.items()) and 0 <= portion.page_bytes <= block_size
     }
 
-    portion = longest_portion(kind, source, first, block_size)
+    portion = longest_portion(kind, source, first, block_size, is_sealed_cell)
     portions.push(portion)
     first = portion.end
   }
 
   if portions.last_items(2) is [full, rest] {
-    left = longest_portion(kind, source, full.first, (full.page_bytes + rest.page_bytes) / 2)
+    half = (full.page_bytes + rest.page_bytes) / 2
+    left = longest_portion(kind, source, full.first, half, is_sealed_cell)
     if left.end == rest.end { return portions }
-    right = longest_portion(kind, source, left.end, block_size)
+    right = longest_portion(kind, source, left.end, block_size, is_sealed_cell)
     if right.end == rest.end { portions.last_items(2).copy_from([left, right]) }
   }
 
@@ -143,7 +145,13 @@ pub fn split(kind: Kind, source: Rows) -> List<Portion> {
 
 // Takes one row, and then as many more as keep the page within `room` bytes. A leaf that has a
 // sealed key or value also keeps room for all of its stamp.
-fn longest_portion(kind: Kind, source: Rows, first: Int, room: Int) -> Portion {
+fn longest_portion(
+  kind: Kind,
+  source: Rows,
+  first: Int,
+  room: Int,
+  is_sealed_cell: pure fn([u8]) -> Bool,
+) -> Portion {
   spec items = source.items()
 
   proved require 0 <= first < source.count(), room <= block_size
@@ -170,19 +178,20 @@ fn longest_portion(kind: Kind, source: Rows, first: Int, room: Int) -> Portion {
 
     if page_bytes > room and count > 1 { break }
     crowds_stamp = kind is not :branch and page_bytes > block_size - stamp.size
-    if crowds_stamp and count > 1 and has_sealed_row(source, first, row + 1) { break }
+    if crowds_stamp and count > 1 and has_sealed_row(source, first, row + 1, is_sealed_cell) {
+      break
+    }
+
     portion = Portion { first, end: row + 1, prefix_size: prefix.size, page_bytes }
   }
 
   portion
 }
 
-// A value that's in a leaf comes after its cell's tag.
-fn has_sealed_row(leaf: Rows, first: Int, end: Int) -> Bool {
+fn has_sealed_row(leaf: Rows, first: Int, end: Int, is_sealed_cell: pure fn([u8]) -> Bool) -> Bool {
   proved require 0 <= first <= end <= leaf.count()
 
   any row in first..end {
-    cell = leaf.cell(row)
-    stamp.is_sealed(leaf.key(row)) or (not cell.is_empty() and stamp.is_sealed(cell[1..]))
+    stamp.is_sealed(leaf.key(row)) or is_sealed_cell(leaf.cell(row))
   }
 }

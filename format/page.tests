@@ -1,4 +1,5 @@
 import crc
+import ../tree/cell { is_sealed }
 import ./rows { max_cell_size, max_key_size }
 
 // Few stems, so that keys often share a prefix, and sizes that reach the limits.
@@ -17,7 +18,7 @@ fn rows_of(samples: [Sample]) -> Rows {
 }
 
 fn pages_of(kind: Kind, source: Rows) -> List<Block> {
-  split(kind, source).map(portion => encode(kind, source, portion))
+  split(kind, source, is_sealed).map(portion => encode(kind, source, portion))
 }
 
 fn numbered(count: Int, stem: Str, cell_size: Int) -> Rows {
@@ -54,13 +55,14 @@ test "the layouts' bytes are as documented" {
 
 test "an old page that's exactly full splits evenly when it's upgraded" {
   source = numbered(186, "", 17)
-  expect split(:old_leaf, source).map(portion => portion.page_bytes) == [block_size]
-  expect split(:new_leaf, source).map(portion => portion.end) == [93, 186]
+  expect split(:old_leaf, source, is_sealed).map(portion => portion.page_bytes) == [block_size]
+  expect split(:new_leaf, source, is_sealed).map(portion => portion.end) == [93, 186]
 }
 
 test "a new page whose keys share a long prefix splits when it's reversed" {
   source = numbered(200, "a".repeat(200), 4)
-  expect split(:new_leaf, source).size == 1 and split(:old_leaf, source).size == 11
+  expect split(:new_leaf, source, is_sealed).size == 1
+    and split(:old_leaf, source, is_sealed).size == 11
 }
 
 test "two of the largest rows fit any page" {

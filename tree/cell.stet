@@ -22,10 +22,11 @@ pub fn store(edit draft: Draft, value: [u8], edit cell: List<u8>) fails Problem 
 
   // A link has its block's checksum, so a chain is written from its end. The stamp that's there
   // changes every link before it.
-  own_stamp = u32.wrap(stamp.of(value))
-  var next: Link? = none
-  for piece in reverse 0..value.size.ceil_div(chain.max_payload) {
-    next = draft.write(chain.encode(value.chunk_up_to(piece, chain.max_payload), next, own_stamp))
+  last_piece = value.size.ceil_div(chain.max_payload) - 1
+  tail = value.chunk_up_to(last_piece, chain.max_payload)
+  var next = draft.write(chain.encode_last(tail, u32.wrap(stamp.of(value))))
+  for piece in reverse 0..last_piece {
+    next = draft.write(chain.encode(value.chunk_up_to(piece, chain.max_payload), next))
   }
 
   cell.push(chained_tag)
@@ -64,3 +65,6 @@ pub fn chain_of(cell: [u8], leaf: u32) -> Link? fails Problem {
   if cell.first() != chained_tag or cell.size != 1 + link_size { fail :damaged(leaf) }
   blocks.load_link(cell, 1) else fail :damaged(leaf)
 }
+
+// Whether what a cell holds after its tag is sealed (format/stamp.stet).
+pub fn is_sealed(cell: [u8]) -> Bool { not cell.is_empty() and stamp.is_sealed(cell[1..]) }

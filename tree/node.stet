@@ -8,6 +8,7 @@ import ../file/header { Child, Header }
 import ../file/problem { Problem }
 import ../format/page { Kind, Portion }
 import ../format/rows { Row, Rows }
+import ./cell
 
 pub data Node { child: Child, height: u8 }
 
@@ -42,8 +43,8 @@ pub fn Node.read_rows(self) -> Rows fails Problem {
 }
 
 // The node that one of this branch's cells leads to.
-pub fn Node.below(self, cell: [u8]) -> Node fails Problem {
-  Node { child: header.child_from(cell) else fail :damaged(@at()), height: @height - 1 }
+pub fn Node.below(self, child_cell: [u8]) -> Node fails Problem {
+  Node { child: header.child_from(child_cell) else fail :damaged(@at()), height: @height - 1 }
 }
 
 // Whether a branch's row links to this block, which has exactly these rows. If it's a leaf, the
@@ -67,11 +68,13 @@ spec fn leads_to(row: Row, kind: Kind, items: [Row]) -> Bool {
   any Draft.write(_, block) returned link { describes(row, kind, link, block, items) }
 }
 
+pub fn split(kind: Kind, run: Rows) -> List<Portion> { page.split(kind, run, cell.is_sealed) }
+
 // Empties `run` into as many pages as it needs, and adds a row for each of them to `parent`.
 pub fn write_pages(edit draft: Draft, height: u8, edit run: Rows, edit parent: Rows) fails Problem {
   spec items = (old run).items()
   spec wanted = if height == 0 { (old draft.stage).leaf_kind() } else { Kind.branch }
-  spec portions = page.split(wanted, old run)
+  spec portions = split(wanted, old run)
   spec start = (old parent).count()
 
   claim if succeeds {
@@ -84,7 +87,7 @@ pub fn write_pages(edit draft: Draft, height: u8, edit run: Rows, edit parent: R
   }
 
   kind = if height == 0 { draft.stage.leaf_kind() } else { Kind.branch }
-  for done, portion in page.split(kind, run) {
+  for done, portion in split(kind, run) {
     // Each page so far has its row in the parent.
     invariant parent.count() == start + done and parent.items()[..start] == (old parent).items()
 
