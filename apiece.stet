@@ -44,7 +44,7 @@ pub fn status() -> Status fails Problem uses Device {
 
   // It reports the flags and counts that it read, and a power cut can't take those back.
   claim if succeeds {
-    last header.load returned found
+    last header.load_at_launch returned found
       and result.needs_new_reader == (found.stage is not :old_only)
       and result.is_reversing == (found.stage is :reversing(_))
       and result.old_pages == (found.root?.old_pages else 0)
@@ -57,7 +57,7 @@ pub fn status() -> Status fails Problem uses Device {
 
   claim never uses Device.write
 
-  saved = header.load(is_launch: true)
+  saved = header.load_at_launch()
   blocks.sync()
   status_of(saved)
 }
@@ -239,7 +239,7 @@ spec fn is_mended_by(saved: Header, at: u32, block: Block) -> Bool {
 // Opens the device's file, or makes one in the old format if it's empty. It converts nothing.
 pub fn open(release: Release) -> Store fails Problem uses Device {
   claim before Device.write(_, _) {
-    last header.load returned found and (release is :newer or not found.is_marked())
+    last header.load_at_launch returned found and (release is :newer or not found.is_marked())
   }
 
   // A Store starts from a header that's durable in both copies.
@@ -248,16 +248,18 @@ pub fn open(release: Release) -> Store fails Problem uses Device {
   }
 
   // It saves only the header that it found, so an unused upgrade stays unused.
-  claim before Header.save(next) { last header.load returned found and next == found }
+  claim before Header.save(next) { last header.load_at_launch returned found and next == found }
 
-  claim if succeeds { was_found_on_disk(result.saved) }
+  claim if succeeds {
+    last header.load_at_launch returned found and found.as_used() == result.saved
+  }
 
   // A header that was understood turns away only the older release, and only if it has the mark.
-  claim if last header.load returned found {
+  claim if last header.load_at_launch returned found {
     (fails :needs_newer_release) == (release is :older and found.stage is not :old_only)
   }
 
-  saved = header.load(is_launch: true)
+  saved = header.load_at_launch()
   if not release.may_open(status_of(saved)) { fail :needs_newer_release }
   saved.settle()
   Store { release, saved: saved.as_used() }

@@ -263,55 +263,85 @@ fn decode(block: Block, at: u32) -> Header fails Problem {
   header
 }
 
-// Reads the header, and writes nothing. A file that's yet to be made has an empty one. At a launch,
-// the file isn't yet known to be a store.
-pub fn load(is_launch: Bool = false) -> Header fails Problem {
+// Reads the header of a file that's known to be a store, and writes nothing.
+pub fn load() -> Header fails Problem {
   claim never uses Device.write
-  claim if succeeds { blocks.no_read_failed() }
+  claim before Device.read(at, _) { at == 0 or (at == 1 and was_primary_bad()) }
+  claim if succeeds { blocks.no_read_failed() and was_chosen(result) }
   claim if succeeds and result.stage is :unused { result.new_pages() == 0 }
 
-  // It returns what an intact copy says, and goes to the backup only if the primary isn't intact.
+  choose_copy(blocks.count()).header()
+}
+
+// The same for a file that may be anything, such as an archive whose second block begins a store.
+// That store's primary would pass for our backup.
+pub fn load_at_launch() -> Header fails Problem {
+  claim never uses Device.write
+  claim before Device.read(at, _) { at == 0 or (at <= first_page and was_primary_bad()) }
+  claim if succeeds { blocks.no_read_failed() and was_chosen(result) }
+  claim if succeeds and result.stage is :unused { result.new_pages() == 0 }
+
+  size = blocks.count()
+  choice = choose_copy(size)
+  if choice is not :intact(0, _) and has_inner_store(size) { fail :not_a_store }
+  choice.header()
+}
+
+// No page starts like a header, so a third block that does is the backup of an inner store.
+fn has_inner_store(file_size: u32) -> Bool fails Problem {
+  file_size > first_page and blocks.read_raw(first_page) is some(third) and third.starts_with(magic)
+}
+
+// The first copy of the header that's intact, or else why there is none.
+type Choice = intact(u32, Block) | new_file | damaged | foreign
+
+spec fn was_chosen(header: Header) -> Bool {
+  last Device.size returned :blocks(size)
+    and last choose_copy(size) returned choice
+    and last Choice.header(choice) returned given
+    and given == header
+}
+
+fn Choice.header(self) -> Header fails Problem {
   claim if succeeds {
-    every Device.read(at, block) returned answer {
-      at == 2
-        or answer is :lost
-        or (answer is :done
-          and if is_intact(block) {
-            decode(block, at) == result and has_mark(block) == result.is_marked()
-          })
+    match self {
+      :intact(at, block) => decode(block, at) == result and has_mark(block) == result.is_marked()
+      :new_file => result == Header {}
+      :damaged | :foreign => false
     }
   }
 
-  claim before Device.read(at, _) {
-    at == 0 or (was_primary_bad() and (at == 1 or (at == 2 and is_launch)))
+  match self {
+    :intact(at, block) => decode(block, at)
+    :new_file => Header {}
+    :damaged => fail :damaged(primary)
+    :foreign => fail :not_a_store
   }
+}
 
-  // With no intact copy, it only succeeds on a file that's too short to hold any page.
+fn choose_copy(file_size: u32) -> Choice fails Problem {
+  // It chooses any intact copy that it reads, and goes to the backup only if the primary isn't one.
   claim if succeeds {
-    (any Device.read(at, block) returned :done { at <= 1 and is_intact(block) })
-      or (result == Header {} and any Device.size() returned :blocks(size) { size <= 1 })
+    every Device.read(at, block) returned answer {
+      answer is :lost or (answer is :done and if is_intact(block) { result == :intact(at, block) })
+    }
   }
 
-  size = blocks.count()
-  if size == 0 { return Header {} }
+  claim before Device.read(at, _) { at == 0 or (at == 1 and was_primary_bad()) }
+  claim if succeeds and result is :intact(_, _) {
+    any Device.read(at, block) returned :done { at <= 1 and is_intact(block) }
+  }
+
+  // With no intact copy, only a file that's too short to hold any page is taken for a new one.
+  claim if succeeds and result is :new_file { file_size <= 1 }
+
+  if file_size == 0 { return :new_file }
   first = blocks.read_raw(primary)
-  if first is some(block) and is_intact(block) { return decode(block, primary) }
-  if size == 1 {
-    only = first else fail :damaged(primary)
-    if is_torn_creation(only) { return Header {} } else { fail :not_a_store }
-  }
-
+  if first is some(block) and is_intact(block) { return :intact(primary, block) }
+  if file_size == 1 { return explain_lone_block(first) }
   second = blocks.read_raw(backup)
-
-  // No page starts like a header. If the third block does, it's the backup of a store that begins
-  // at the second, inside some other file.
-  if is_launch and size > first_page and blocks.read_raw(first_page) is some(third) {
-    if third.starts_with(magic) { fail :not_a_store }
-  }
-
-  if second is some(block) and is_intact(block) { return decode(block, backup) }
-  if may_be_header(first) or may_be_header(second) { fail :damaged(primary) }
-  fail :not_a_store
+  if second is some(block) and is_intact(block) { return :intact(backup, block) }
+  if may_be_header(first) or may_be_header(second) { :damaged } else { :foreign }
 }
 
 spec fn was_primary_bad() -> Bool {
@@ -324,9 +354,13 @@ fn may_be_header(found: Block?) -> Bool {
   if found is some(block) { block.starts_with(magic) } else { true }
 }
 
-fn is_torn_creation(block: Block) -> Bool {
+// A file's only block isn't an intact header. It's a new file if a power cut tore its first write,
+// which leaves some of an empty header's bytes among zeros.
+fn explain_lone_block(found: Block?) -> Choice {
+  block = found else return :damaged
   empty = Header {}.encode()
-  every i in 0..block_size { block[i] == 0 or block[i] == empty[i] }
+  is_torn = every i in 0..block_size { block[i] == 0 or block[i] == empty[i] }
+  if is_torn { :new_file } else { :foreign }
 }
 
 // Whether both copies hold exactly this header.
