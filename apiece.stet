@@ -8,7 +8,7 @@ import ./damage/pass { Place }
 import ./device { Block, Device }
 import ./file/blocks
 import ./file/draft { Draft }
-import ./file/header { Header, Stage, Unscrubbed }
+import ./file/header { Header, Loaded, Stage, Unscrubbed }
 import ./file/problem
 import ./file/scrub
 import ./format/rows
@@ -44,7 +44,7 @@ pub fn status() -> Status fails Problem uses Device {
 
   // It reports the flags and counts that it read, and a power cut can't take those back.
   claim if succeeds {
-    last header.load_at_launch returned found
+    last header.load_at_launch returned Loaded { header: found, .. }
       and result.needs_new_reader == (found.stage is not :old_only)
       and result.is_reversing == (found.stage is :reversing(_))
       and result.old_pages == (found.root?.old_pages else 0)
@@ -57,9 +57,9 @@ pub fn status() -> Status fails Problem uses Device {
 
   claim never uses Device.write
 
-  saved = header.load_at_launch()
+  found = header.load_at_launch()
   blocks.sync()
-  status_of(saved)
+  status_of(found.header)
 }
 
 fn status_of(saved: Header) -> Status {
@@ -84,9 +84,6 @@ pub unique type Store {
   place: Place = pass.beginning,
 }
   claim @release is :newer or not @saved.is_marked()
-
-  // Only the disk knows whether an upgrade is unused.
-  claim @saved.stage is not :unused
 
   // Only begin_upgrade lets new-style pages be written.
   claim every pub method except [begin_upgrade] {
@@ -129,21 +126,24 @@ pub unique type Store {
   // The scrub covers the whole file as the upgrade left it, unless that was unused. Only the scrub
   // itself moves it on, and only another upgrade starts it again.
   claim every pub method {
-    before Header.save(next) {
-      next.stage == old @saved.stage
-        or next.stage is :upgrading
-        or (old @saved.stage is :upgrading and is_all_unscrubbed(next.stage))
-        or was_scrubbed(old @saved, next.stage)
-        or (next.stage is :unused and (old @saved).rules_out_new_pages())
-        or (next.is_marked() and is_still_unused(old @saved))
+    before Header.save(next, is_unused) {
+      (next.is_marked() and is_still_unused(old @saved))
+        or if is_unused {
+          next.stage is :upgrading and (old @saved).rules_out_new_pages()
+        } else {
+          next.stage == old @saved.stage
+            or next.stage is :upgrading
+            or (old @saved.stage is :upgrading and is_all_unscrubbed(next.stage))
+            or was_scrubbed(old @saved, next.stage)
+        }
     }
   }
 
   // A Store goes by a new header only once it's durable.
   claim every pub method {
     if @saved != old @saved {
-      (any Header.save(next) returned _ { next == @saved })
-        or any Header.settle(next) returned _ { next.as_used() == @saved }
+      (any Header.save(next, is_unused) returned _ { next == @saved and not is_unused })
+        or any Header.settle(next) returned _ { next == @saved }
     }
   }
 
@@ -189,8 +189,8 @@ spec fn was_scrubbed(saved: Header, stage: Stage) -> Bool {
 }
 
 spec fn was_found_on_disk(saved: Header) -> Bool {
-  (any Header.is_in_both(sought) returned true { sought.as_used() == saved })
-    or any header.load() returned found { found.as_used() == saved }
+  (any Header.is_in_both(sought) returned true { sought == saved })
+    or any header.load() returned found { found.header == saved }
 }
 
 // This call found the upgrade unused on the disk, and has written no new-style page.
@@ -199,28 +199,32 @@ spec fn is_still_unused(saved: Header) -> Bool {
 }
 
 spec fn was_found_unused(saved: Header) -> Bool {
-  (any Header.is_in_both(sought) returned true { sought == saved.as_unused() })
-    or any header.load() returned found { found == saved.as_unused() }
+  (any Header.is_in_both(sought, is_unused) returned true { sought == saved and is_unused })
+    or any header.load() returned found { found.header == saved and found.is_unused }
 }
 
 // The backup is written only once the primary is durable, so a header that's in both is durable.
 spec fn was_in_both_copies(saved: Header) -> Bool {
-  (any Header.is_in_both(sought) returned true { sought.as_used() == saved }) or was_settled(saved)
+  (any Header.is_in_both(sought) returned true { sought == saved }) or was_settled(saved)
 }
 
 spec fn was_settled(saved: Header) -> Bool {
-  any Header.settle(settled) returned _ { settled.as_used() == saved }
+  any Header.settle(settled) returned _ { settled == saved }
 }
 
 // Finding both copies is enough only if they count a new-style page. Otherwise they're synced too.
 spec fn was_used_in_both_copies(saved: Header) -> Bool {
-  (saved.new_pages() > 0 and any Header.is_in_both(sought) returned true { sought == saved })
-    or any Header.settle(settled) returned _ { settled == saved }
+  (saved.new_pages() > 0
+      and any Header.is_in_both(sought, is_unused) returned true {
+        sought == saved and not is_unused
+      })
+    or any Header.settle(settled, is_unused) returned _ { settled == saved and not is_unused }
 }
 
 // Both copies were found or written with this header, and a sync has followed all of that.
 spec fn is_durable_in_both_copies(saved: Header) -> Bool {
-  (was_in_both_copies(saved) or any Header.save(next) returned _ { next == saved })
+  (was_in_both_copies(saved)
+      or any Header.save(next, is_unused) returned _ { next == saved and not is_unused })
     and (after Device.read(_, _) returned _ { Device.sync returned :done })
     and (after Device.write(_, _) returned _ { Device.sync returned :done })
 }
@@ -232,37 +236,42 @@ spec fn is_backed_up(saved: Header, at: u32, block: Block) -> Bool {
 
 spec fn is_mended_by(saved: Header, at: u32, block: Block) -> Bool {
   opaque
-  saved.is_written_by(at, block)
-    or (saved.may_be_unused() and saved.as_unused().is_written_by(at, block))
+  saved.is_written_by(at, block, is_unused: false)
+    or (saved.may_be_unused() and saved.is_written_by(at, block, is_unused: true))
 }
 
 // Opens the device's file, or makes one in the old format if it's empty. It converts nothing.
 pub fn open(release: Release) -> Store fails Problem uses Device {
   claim before Device.write(_, _) {
-    last header.load_at_launch returned found and (release is :newer or not found.is_marked())
+    last header.load_at_launch returned found
+      and (release is :newer or not found.header.is_marked())
   }
 
   // A Store starts from a header that's durable in both copies.
   claim if succeeds {
-    any Header.settle(settled) returned _ { settled.as_used() == result.saved }
+    any Header.settle(settled) returned _ { settled == result.saved }
   }
 
   // It saves only the header that it found, so an unused upgrade stays unused.
-  claim before Header.save(next) { last header.load_at_launch returned found and next == found }
+  claim before Header.save(next, is_unused) {
+    last header.load_at_launch returned found
+      and next == found.header
+      and is_unused == found.is_unused
+  }
 
   claim if succeeds {
-    last header.load_at_launch returned found and found.as_used() == result.saved
+    last header.load_at_launch returned found and found.header == result.saved
   }
 
   // A header that was understood turns away only the older release, and only if it has the mark.
   claim if last header.load_at_launch returned found {
-    (fails :needs_newer_release) == (release is :older and found.stage is not :old_only)
+    (fails :needs_newer_release) == (release is :older and found.header.stage is not :old_only)
   }
 
-  saved = header.load_at_launch()
-  if not release.may_open(status_of(saved)) { fail :needs_newer_release }
-  saved.settle()
-  Store { release, saved: saved.as_used() }
+  found = header.load_at_launch()
+  if not release.may_open(status_of(found.header)) { fail :needs_newer_release }
+  found.header.settle(found.is_unused)
+  Store { release, saved: found.header }
 }
 
 // Marks the file as needing the new reader. From then on, even after a relaunch, each page that's
@@ -277,9 +286,9 @@ pub fn Store.begin_upgrade(edit self) fails Problem uses Device {
   claim if succeeds { @saved == Header { ..old @saved, stage: :upgrading } }
 
   // The upgrade is unused if the file had no new-style page, and calling this again keeps it so.
-  claim before Header.save(next) {
+  claim before Header.save(next, is_unused) {
     if (old @saved).rules_out_new_pages() or was_found_unused(old @saved) {
-      next.rules_out_new_pages()
+      next.rules_out_new_pages(is_unused)
     }
   }
 
@@ -290,11 +299,14 @@ pub fn Store.begin_upgrade(edit self) fails Problem uses Device {
   if @release is :older { fail :needs_newer_release }
   _ = @mend_header()
   if @saved.stage is :upgrading { return @save_stage(:upgrading) }
-  next = Header { ..@saved, stage: if @saved.rules_out_new_pages() { :unused } else { :upgrading } }
+  next = Header { ..@saved, stage: :upgrading }
 
   // Both copies are made durable, so that the mark survives damage to either.
-  next.settle() catch cause { fail problem.when_saving(cause) }
-  @saved = next.as_used()
+  next.settle(is_unused: @saved.rules_out_new_pages()) catch cause {
+    fail problem.when_saving(cause)
+  }
+
+  @saved = next
 }
 
 // Turns back. From then on, even after a relaunch, each page that's edited or swept gets the old
@@ -314,12 +326,12 @@ pub fn Store.begin_reverse(edit self) fails Problem uses Device {
   claim before Device.read(at, _) { at <= 1 }
   claim before Device.write(at, _) { at <= 1 }
 
-  stage = @mend_header()
+  is_unused = @mend_header()
   if @saved.stage is not :upgrading { return @save_stage(@saved.stage) }
 
   // This asks the device, since a killed change can leave pages past the blocks that we know of.
   end = header.FileSize.of(blocks.count()) else fail :damaged(0)
-  first: u32 = if stage is :unused { end } else { header.first_page }
+  first: u32 = if @saved.rules_out_new_pages(is_unused) { end } else { header.first_page }
   @save_stage(:reversing(Unscrubbed { first, end }))
 }
 
@@ -359,13 +371,22 @@ pub fn Store.sweep(edit self, allowance: Size) -> Progress fails Problem uses De
     var draft = Draft(@saved)
     converted = convert.some_leaves(edit draft, root, allowance)
     @commit(draft, converted)
-  } else if allowance == 0 and scrub.was_skipped(@saved.stage) {
+  } else if allowance == 0 and @skips_scrub() {
+    // A scrub that has no blocks left would end the reversal even with no allowance. It's held back
+    // so that `sweep(0)` gives the same answer whether or not the upgrade was used.
     @save_stage(@saved.stage)
   } else {
     @save_stage(scrub.advance(@saved, allowance))
   }
 
   if @saved.stage is :reversing(_) or @unconverted_root() is not none { :more } else { :done }
+}
+
+// Whether the file is reversing an unused upgrade, and has pages that a scrub would have covered.
+fn Store.skips_scrub(self) -> Bool {
+  @saved.rules_out_new_pages()
+    and @saved.stage is :reversing(left)
+    and left.first > header.first_page
 }
 
 fn Store.unconverted_root(self) -> Node? {
@@ -448,7 +469,7 @@ pub fn Store.check(edit self, allowance: Size) -> Report fails Problem uses Devi
 
   // A header that has an unknown flag was saved by a later release.
   found = header.load() catch :needs_newer_release { fail :must_reopen }
-  if found.as_used() != @saved { fail :must_reopen }
+  if found.header != @saved { fail :must_reopen }
 
   walk = pass.advance(@saved, @place, allowance)
   progress: Progress = if walk.place is :finished { :done } else { :more }
@@ -468,7 +489,9 @@ pub fn Store.discard(edit self, found: Finding) -> Bool fails Problem uses Devic
   claim @saved.stage == old @saved.stage
 
   _ = @mend_header()
-  if @saved.may_be_unused() and not @would_give_up(found) {
+
+  // A discard that gives up nothing mustn't use the upgrade.
+  if @saved.may_be_unused() and not discard.would_give_up(@saved, found) {
     @save_stage(@saved.stage)
     return false
   }
@@ -480,12 +503,6 @@ pub fn Store.discard(edit self, found: Finding) -> Bool fails Problem uses Devic
   gave_up
 }
 
-// Tries a discard in a draft that writes no new-style page, and is never committed.
-fn Store.would_give_up(self, found: Finding) -> Bool fails Problem {
-  var trial = Draft(@saved.as_unused(), avoids_damage: true), root = node.root_of(@saved)
-  discard.apply(edit trial, edit root, found)
-}
-
 // A change that's killed leaves pages that nothing counts, so before it writes any, neither copy of
 // the header may call the upgrade unused. If a call that failed saw to that, it still needs a sync.
 fn Store.use_upgrade(self) fails Problem {
@@ -494,8 +511,8 @@ fn Store.use_upgrade(self) fails Problem {
 
 // The disk has another header if a save failed partway but took effect, or if a second Store has
 // written. A write that went by ours could then overwrite live pages, or miss a change of the mark.
-// This returns the stage on the disk, which is ours unless the upgrade is unused.
-fn Store.mend_header(edit self) -> Stage fails Problem {
+// This returns whether the disk calls the upgrade unused.
+fn Store.mend_header(edit self) -> Bool fails Problem {
   claim @saved == old @saved and @release == old @release and @place == old @place
   claim before Device.write(at, block) { at <= 1 and keeps_mark(old @saved.stage, at, block) }
   claim before Device.write(_, _) { was_found_on_disk(old @saved) }
@@ -503,30 +520,30 @@ fn Store.mend_header(edit self) -> Stage fails Problem {
   claim if succeeds { was_found_on_disk(@saved) and was_in_both_copies(@saved) }
   claim if succeeds and old @last_save_failed { was_settled(@saved) }
   claim if succeeds { blocks.no_read_failed() }
-  claim if succeeds { (result is :unused) == was_found_unused(@saved) }
+  claim if succeeds { result == was_found_unused(@saved) }
   claim if succeeds and @saved.new_pages() > 0 { was_used_in_both_copies(@saved) }
 
   // What a read shows is known to be durable only if no save has failed.
   if not @last_save_failed {
-    if @saved.may_be_unused() and @saved.as_unused().is_in_both() { return :unused }
-    if @saved.is_in_both() { return @saved.stage }
+    if @saved.may_be_unused() and @saved.is_in_both(is_unused: true) { return true }
+    if @saved.is_in_both() { return false }
   }
 
   found = header.load()
-  if found.as_used() != @saved { fail :must_reopen }
+  if found.header != @saved { fail :must_reopen }
 
   // One copy may be damaged, or hold part of a failed save, even if only beneath a write that isn't
   // synced. Unless it's mended now, a torn write could leave no good copy, or supply the rest of
   // the failed one after its blocks have been used again.
   @last_save_failed = true
-  found.settle()
+  found.header.settle(found.is_unused)
   @last_save_failed = false
-  found.stage
+  found.is_unused
 }
 
 // A read only begins with the header after a failed save, so that most lookups read just one block.
 fn Store.prepare_to_read(self) fails Problem {
-  if @last_save_failed and header.load().as_used() != @saved { fail :must_reopen }
+  if @last_save_failed and header.load().header != @saved { fail :must_reopen }
 }
 
 // What a read that failed should report. Once another Store has saved, our blocks may have been
@@ -541,7 +558,7 @@ fn Store.explain(self, cause: Problem) -> Problem {
     }
   }
 
-  if found.as_used() == @saved { cause } else { :must_reopen }
+  if found.header == @saved { cause } else { :must_reopen }
 }
 
 fn Store.commit(edit self, take draft: Draft, root: Node?) fails Problem {
@@ -556,14 +573,12 @@ fn Store.commit(edit self, take draft: Draft, root: Node?) fails Problem {
 // the header readable but not durable.
 fn Store.save_stage(edit self, stage: Stage) fails Problem {
   proved require @release is :newer or stage is :old_only
-  proved require stage is not :unused
 
   if stage == @saved.stage { blocks.sync() } else { @save(Header { ..@saved, stage }) }
 }
 
 fn Store.save(edit self, take next: Header) fails Problem {
   proved require @release is :newer or not next.is_marked()
-  proved require next.stage is not :unused
 
   @last_save_failed = true
   next.save() catch cause { fail problem.when_saving(cause) }

@@ -4,6 +4,7 @@ import ../device { Device }
 import ../file/blocks
 import ../file/chain
 import ../file/draft { Draft }
+import ../file/header { Header }
 import ../file/problem { Problem }
 import ../format/rows { Rows }
 import ../tree/cell
@@ -42,6 +43,16 @@ pub fn apply(edit draft: Draft, edit root: Node?, target: Finding) -> Bool fails
   if not rewrite(edit draft, top, KeyRange {}, key, target, edit level) { return false }
   root = node.write_root(edit draft, top.height, level)
   true
+}
+
+// Whether `apply` would give anything up, found without writing a new-style page. It tries the
+// whole discard, so one that has no room for its pages fails here, while an upgrade is still
+// unused.
+pub fn would_give_up(saved: Header, target: Finding) -> Bool fails Problem {
+  claim before Device.write(at, block) { at >= 2 and block[0] != 'N' }
+
+  var trial = Draft.trial(saved), root = node.root_of(saved)
+  apply(edit trial, edit root, target)
 }
 
 // Looks for the target on the way to `key`. If it's there, this releases the page, and adds its

@@ -31,6 +31,14 @@ pub fn Draft.new(saved: Header, avoids_damage: Bool = false) -> Draft {
   Draft { stage: saved.stage, free: saved.free, avoids_damage }
 }
 
+// A draft that's only for trying a change out. It writes old-style pages at any stage, so it leaves
+// nothing to scrub.
+pub fn Draft.trial(saved: Header) -> Draft {
+  claim result.stage is :old_only
+
+  Draft { stage: :old_only, free: saved.free, avoids_damage: true }
+}
+
 // Writes a block to a free place.
 pub fn Draft.write(edit self, block: Block) -> Link fails Problem {
   // The mark alone isn't enough, since a reverse sweep doesn't look at any block twice.

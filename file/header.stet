@@ -32,13 +32,10 @@ const magic = "apiece.1"
 const needs_new_reader_flag: u32 = 1
 const reversing_flag: u32 = 2
 
-// `unused` is an upgrade that has yet to write a new-style page. It has no flag of its own, so an
-// earlier version of this package takes it for `upgrading`, and saves it as that before it writes.
-pub type Stage = old_only | unused | upgrading | reversing(Unscrubbed)
+pub type Stage = old_only | upgrading | reversing(Unscrubbed)
 
 // The blocks `first..end` may still have a discarded new-style page. The end is the file's size
-// when the reversal began, which earlier versions of this package didn't save. After an unused
-// upgrade, `first` is that size too.
+// when the reversal began, which earlier versions of this package didn't save.
 pub data Unscrubbed { first: u32, end: FileSize? }
 
 // In blocks. A file that has a header isn't empty, so on the disk 0 stands for none.
@@ -72,25 +69,25 @@ pub fn Header.is_marked(self) -> Bool { @stage is not :old_only }
 pub fn Header.old_pages(self) -> u32 { @root?.old_pages else 0 }
 pub fn Header.new_pages(self) -> u32 { @root?.new_pages else 0 }
 
-// Whether it's known that no block has a new-style page, not even one that nothing counts.
-pub fn Header.rules_out_new_pages(self) -> Bool {
+// An upgrade is *unused* until its first change. The disk keeps that beside the Header, and a Store
+// doesn't remember it, since a change that fails, even another Store's, can end it and leave all
+// the rest as it was. It has no feature flag, so an earlier version of this package sees a plain
+// upgrade, and saves it as one before it writes.
+pub data Loaded { header: Header, is_unused: Bool = false }
+
+// Whether the disk might call this header's upgrade unused.
+pub fn Header.may_be_unused(self) -> Bool { @stage is :upgrading and @new_pages() == 0 }
+
+// Whether it's known that no block has a new-style page, not even one that nothing counts. Each
+// stage hands this on to the next. If it holds, an upgrade begins as unused, and a reversal begins
+// with no blocks to scrub.
+pub fn Header.rules_out_new_pages(self, is_unused: Bool = false) -> Bool {
   @new_pages() == 0 and match @stage {
-    :old_only | :unused => true
-    :upgrading => false
+    :old_only => true
+    :upgrading => is_unused
     :reversing(unscrubbed) => unscrubbed.end == unscrubbed.first
   }
 }
-
-// The header that a Store goes by. It doesn't remember that an upgrade is unused, since a change
-// that fails, even another Store's, can end that and leave all the rest as it was.
-pub fn Header.as_used(self) -> Header {
-  Header { ..self, stage: if @stage is :unused { :upgrading } else { @stage } }
-}
-
-pub fn Header.as_unused(self) -> Header { Header { ..self, stage: :unused } }
-
-// Whether a Store that goes by this header might find it unused on the disk.
-pub fn Header.may_be_unused(self) -> Bool { @stage is :upgrading and @new_pages() == 0 }
 
 pub fn Child.bytes(self) -> [u8; child_size] {
   claim if @link.at != 0 { child_from(result) == self }
@@ -112,26 +109,27 @@ pub fn child_from(bytes: [u8]) -> Child? {
 pub spec fn has_mark(block: Block) -> Bool { block[12] % 2 == 1 }
 
 // What a header needs in order to read back. A link to block 0 would be taken for none.
-spec fn Header.is_sound(self) -> Bool {
+spec fn Header.is_sound(self, is_unused: Bool) -> Bool {
   @free.listed.size <= max_listed_free
     and @root?.link.at != 0
     and @free.more?.at != 0
-    and (@new_pages() == 0 or @stage is :upgrading | :reversing(_))
+    and (@new_pages() == 0 or @is_marked())
+    and (not is_unused or @may_be_unused())
 }
 
 // The layout at the top of this file, in its three parts.
-spec fn Header.is_laid_out_in(self, block: Block) -> Bool {
-  holds_stage(block[12..20], block[4056..4060], @stage)
+spec fn Header.is_laid_out_in(self, block: Block, is_unused: Bool) -> Bool {
+  holds_stage(block[12..20], block[4056..4060], @stage, is_unused)
     and holds_tree(block[20..40], @height, @root)
     and holds_free(block[40..4056], @free)
 }
 
-spec fn holds_stage(bytes: [u8], end_bytes: [u8], stage: Stage) -> Bool {
+spec fn holds_stage(bytes: [u8], end_bytes: [u8], stage: Stage, is_unused: Bool) -> Bool {
   bytes.size == 8 and end_bytes.size == 4 and match stage {
     :old_only => bytes.load_le32(0) == 0 and end_bytes.load_le32(0) == 0
-    :unused => bytes.load_le32(0) == 1 and bytes.load_le32(4) == 1 and end_bytes.load_le32(0) == 0
-    :upgrading =>
-      bytes.load_le32(0) == 1 and bytes.load_le32(4) == 0 and end_bytes.load_le32(0) == 0
+    :upgrading => bytes.load_le32(0) == 1
+      and bytes.load_le32(4) == (if is_unused { 1 } else { 0 })
+      and end_bytes.load_le32(0) == 0
     :reversing(unscrubbed) => bytes.load_le32(0) == 3
       and bytes.load_le32(4) == unscrubbed.first
       and end_bytes.load_le32(0) == (unscrubbed.end else 0)
@@ -157,34 +155,35 @@ spec fn holds_free(bytes: [u8], free: FreeBlocks) -> Bool {
 }
 
 // A header reads back as it was written, with its stage, its counts and its free blocks.
-pub proof fn reads_back(header: Header, at: u32) {
-  claim if header.is_sound() { decode(header.encode(), at) == header }
+pub proof fn reads_back(header: Header, is_unused: Bool, at: u32) {
+  claim if header.is_sound(is_unused) {
+    decode(header.encode(is_unused), at) == Loaded { header, is_unused }
+  }
 }
 
-fn Header.encode(self) -> Block {
+fn Header.encode(self, is_unused: Bool = false) -> Block {
   require @free.listed.size <= max_listed_free
 
   claim has_mark(result) == (@stage is not :old_only)
-  claim @is_laid_out_in(result)
+  claim @is_laid_out_in(result, is_unused)
   claim is_intact(result) and not page.is_new_style(result)
 
   var block: Block = [0; block_size]
   block[..8].copy_from(magic)
-  store_stage(edit block[12..20], edit block[4056..4060], @stage)
+  store_stage(edit block[12..20], edit block[4056..4060], @stage, is_unused)
   store_tree(edit block[20..40], @height, @root)
   store_free(edit block[40..4056], @free)
   block.store_le32(8, checksum_of(block))
   block
 }
 
-fn store_stage(edit bytes: [u8], edit end_bytes: [u8], stage: Stage) {
+fn store_stage(edit bytes: [u8], edit end_bytes: [u8], stage: Stage, is_unused: Bool) {
   require bytes.size == 8, end_bytes.size == 4
-  claim holds_stage(bytes, end_bytes, stage)
+  claim holds_stage(bytes, end_bytes, stage, is_unused)
 
   (flags, first, end) = match stage {
     :old_only => (u32(0), u32(0), u32(0))
-    :unused => (needs_new_reader_flag, u32(1), u32(0))
-    :upgrading => (needs_new_reader_flag, u32(0), u32(0))
+    :upgrading => (needs_new_reader_flag, if is_unused { u32(1) } else { u32(0) }, u32(0))
     :reversing(unscrubbed) =>
       (needs_new_reader_flag | reversing_flag, unscrubbed.first, unscrubbed.end else 0)
   }
@@ -225,23 +224,23 @@ fn is_intact(block: Block) -> Bool {
   block.starts_with(magic) and block.load_le32(8) == checksum_of(block)
 }
 
-fn decode(block: Block, at: u32) -> Header fails Problem {
+fn decode(block: Block, at: u32) -> Loaded fails Problem {
   claim never panics
   claim if block.load_le32(12) > 3 { fails :needs_newer_release }
-  claim if succeeds { result.is_marked() == (block.load_le32(12) % 2 == 1) }
-  claim if succeeds and result.new_pages() > 0 { result.stage is :upgrading | :reversing(_) }
-  claim every written: Header {
-    if written.is_sound() and written.is_laid_out_in(block) { succeeds and result == written }
+  claim if succeeds { result.header.is_marked() == (block.load_le32(12) % 2 == 1) }
+  claim if succeeds and result.header.new_pages() > 0 { result.header.is_marked() }
+  claim if succeeds and result.is_unused { result.header.may_be_unused() }
+  claim every written: Loaded {
+    if written.header.is_sound(written.is_unused)
+        and written.header.is_laid_out_in(block, written.is_unused) {
+      succeeds and result == written
+    }
   }
 
   unscrubbed = Unscrubbed { first: block.load_le32(16), end: FileSize.of(block.load_le32(4056)) }
   stage: Stage = match block.load_le32(12) {
     0 => :old_only
-    flags if flags == needs_new_reader_flag => if block.load_le32(16) == 1 {
-      :unused
-    } else {
-      :upgrading
-    }
+    flags if flags == needs_new_reader_flag => :upgrading
     flags if flags == (needs_new_reader_flag | reversing_flag) => :reversing(unscrubbed)
     else => fail :needs_newer_release
   }
@@ -259,32 +258,33 @@ fn decode(block: Block, at: u32) -> Header fails Problem {
     },
   }
 
-  if header.new_pages() > 0 and stage is :old_only | :unused { fail :damaged(at) }
-  header
+  is_unused = stage is :upgrading and block.load_le32(16) == 1
+  if header.new_pages() > 0 and (stage is :old_only or is_unused) { fail :damaged(at) }
+  Loaded { header, is_unused }
 }
 
 // Reads the header of a file that's known to be a store, and writes nothing.
-pub fn load() -> Header fails Problem {
+pub fn load() -> Loaded fails Problem {
   claim never uses Device.write
   claim before Device.read(at, _) { at == 0 or (at == 1 and was_primary_bad()) }
   claim if succeeds { blocks.no_read_failed() and was_chosen(result) }
-  claim if succeeds and result.stage is :unused { result.new_pages() == 0 }
+  claim if succeeds and result.is_unused { result.header.may_be_unused() }
 
-  choose_copy(blocks.count()).header()
+  choose_copy(blocks.count()).load()
 }
 
 // The same for a file that may be anything, such as an archive whose second block begins a store.
 // That store's primary would pass for our backup.
-pub fn load_at_launch() -> Header fails Problem {
+pub fn load_at_launch() -> Loaded fails Problem {
   claim never uses Device.write
   claim before Device.read(at, _) { at == 0 or (at <= first_page and was_primary_bad()) }
   claim if succeeds { blocks.no_read_failed() and was_chosen(result) }
-  claim if succeeds and result.stage is :unused { result.new_pages() == 0 }
+  claim if succeeds and result.is_unused { result.header.may_be_unused() }
 
   size = blocks.count()
   choice = choose_copy(size)
   if choice is not :intact(0, _) and has_inner_store(size) { fail :not_a_store }
-  choice.header()
+  choice.load()
 }
 
 // No page starts like a header, so a third block that does is the backup of an inner store.
@@ -295,25 +295,26 @@ fn has_inner_store(file_size: u32) -> Bool fails Problem {
 // The first copy of the header that's intact, or else why there is none.
 type Choice = intact(u32, Block) | new_file | damaged | foreign
 
-spec fn was_chosen(header: Header) -> Bool {
+spec fn was_chosen(loaded: Loaded) -> Bool {
   last Device.size returned :blocks(size)
     and last choose_copy(size) returned choice
-    and last Choice.header(choice) returned given
-    and given == header
+    and last Choice.load(choice) returned given
+    and given == loaded
 }
 
-fn Choice.header(self) -> Header fails Problem {
+fn Choice.load(self) -> Loaded fails Problem {
   claim if succeeds {
     match self {
-      :intact(at, block) => decode(block, at) == result and has_mark(block) == result.is_marked()
-      :new_file => result == Header {}
+      :intact(at, block) =>
+        decode(block, at) == result and has_mark(block) == result.header.is_marked()
+      :new_file => result == Loaded { header: Header {} }
       :damaged | :foreign => false
     }
   }
 
   match self {
     :intact(at, block) => decode(block, at)
-    :new_file => Header {}
+    :new_file => Loaded { header: Header {} }
     :damaged => fail :damaged(primary)
     :foreign => fail :not_a_store
   }
@@ -364,39 +365,49 @@ fn explain_lone_block(found: Block?) -> Choice {
 }
 
 // Whether both copies hold exactly this header.
-pub fn Header.is_in_both(self) -> Bool fails Problem {
-  claim if succeeds and result { @was_seen_in(0) and @was_seen_in(1) }
+pub fn Header.is_in_both(self, is_unused: Bool = false) -> Bool fails Problem {
+  proved require if is_unused { @stage is :upgrading }
+  claim if succeeds and result { @was_seen_in(0, is_unused) and @was_seen_in(1, is_unused) }
   claim if succeeds { blocks.no_read_failed() }
 
-  block = @encode()
+  block = @encode(is_unused)
   blocks.count() >= first_page and [primary, backup].all(at => blocks.read_raw(at) == block)
 }
 
 // Whether a write puts this header, with its mark if it has one, in one of the header's two places.
-pub spec fn Header.is_written_by(self, at: u32, block: Block) -> Bool {
-  at <= 1 and @is_encoded_as(block) and has_mark(block) == @is_marked() and block[0] != 'N'
+pub spec fn Header.is_written_by(self, at: u32, block: Block, is_unused: Bool) -> Bool {
+  at <= 1
+    and @is_encoded_as(block, is_unused)
+    and has_mark(block) == @is_marked()
+    and block[0] != 'N'
 }
 
-spec fn Header.is_encoded_as(self, block: Block) -> Bool {
+spec fn Header.is_encoded_as(self, block: Block, is_unused: Bool) -> Bool {
   opaque
-  block == @encode()
+  block == @encode(is_unused)
 }
 
 // Whether a block was found to hold this header, or was given it.
-spec fn Header.was_seen_in(self, copy_at: u32) -> Bool {
-  (any Device.read(at, block) returned :done { at == copy_at and @is_written_by(at, block) })
-    or any Device.write(at, block) returned :done { at == copy_at and @is_written_by(at, block) }
+spec fn Header.was_seen_in(self, copy_at: u32, is_unused: Bool) -> Bool {
+  (any Device.read(at, block) returned :done {
+    at == copy_at and @is_written_by(at, block, is_unused)
+  })
+    or any Device.write(at, block) returned :done {
+      at == copy_at and @is_written_by(at, block, is_unused)
+    }
 }
 
 // Makes a header durable in both copies, after all that was written before it.
-pub fn Header.save(self) fails Problem {
+pub fn Header.save(self, is_unused: Bool = false) fails Problem {
+  proved require if is_unused { @stage is :upgrading }
+
   // Each copy is written only when no other write is waiting for a sync.
   claim before Device.write(_, _) {
     Device.sync returned :done
       and after Device.write(_, _) returned _ { Device.sync returned :done }
   }
 
-  claim before Device.write(at, block) { @is_written_by(at, block) }
+  claim before Device.write(at, block) { @is_written_by(at, block, is_unused) }
 
   // The backup is written last, so by then the primary is durable.
   claim before Device.write(at, _) { (at == 1) == (Device.write(at: 0) returned :done) }
@@ -404,7 +415,7 @@ pub fn Header.save(self) fails Problem {
     Device.write(at: 0) returned :done and Device.write(at: 1) returned :done
   }
 
-  block = @encode()
+  block = @encode(is_unused)
   blocks.sync()
   blocks.write(primary, block)
   blocks.sync()
@@ -414,9 +425,10 @@ pub fn Header.save(self) fails Problem {
 
 // Makes both copies durably hold this header, and writes nothing if they do already. A header that
 // was just loaded needs this too, since a killed app's writes can be read before they're durable.
-pub fn Header.settle(self) fails Problem {
-  claim before Device.write(at, block) { @is_written_by(at, block) }
-  claim if succeeds { @was_seen_in(0) and @was_seen_in(1) }
+pub fn Header.settle(self, is_unused: Bool = false) fails Problem {
+  proved require if is_unused { @stage is :upgrading }
+  claim before Device.write(at, block) { @is_written_by(at, block, is_unused) }
+  claim if succeeds { @was_seen_in(0, is_unused) and @was_seen_in(1, is_unused) }
   claim never (fails :needs_newer_release)
   claim if succeeds { blocks.no_read_failed() }
 
@@ -429,5 +441,5 @@ pub fn Header.settle(self) fails Problem {
     after Device.write(_, _) returned _ { Device.sync returned :done }
   }
 
-  if @is_in_both() { blocks.sync() } else { @save() }
+  if @is_in_both(is_unused) { blocks.sync() } else { @save(is_unused) }
 }

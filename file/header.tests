@@ -18,13 +18,16 @@ fn disk_of(contents: [Block]) -> SimulatedDisk {
 }
 
 fn loaded(take disk: SimulatedDisk) -> Header {
-  with Device = edit disk { load() }
+  with Device = edit disk { load().header }
 }
 
 test "a header reads back as it was saved" (stage: Stage) {
-  root = if stage is :old_only | :unused { none } else { sample.root }
+  is_unused = stage is :upgrading and each(false, true)
+  root = if stage is :old_only or is_unused { none } else { sample.root }
   header = Header { ..sample, stage, root }
-  expect loaded(disk_of([header.encode()])) == header
+  with Device = disk_of([header.encode(is_unused)]) {
+    expect load() == Loaded { header, is_unused }
+  }
 }
 
 test "a header's bytes are as documented" {
@@ -44,9 +47,11 @@ test "a reversal's end comes after the longest list of free blocks" {
 }
 
 test "an unused upgrade sets no flag but the mark, and can't count a new-style page" {
-  expect Header { stage: :unused }.encode()[12..20].load_le32s(word => word) == [1, 1]
+  expect Header { stage: :upgrading }.encode(is_unused: true)[12..20].load_le32s(word => word)
+    == [1, 1]
   expect Header { stage: :upgrading }.encode()[12..20].load_le32s(word => word) == [1, 0]
-  expect loaded(disk_of([sample.as_unused().encode()])) fails :damaged(0)
+  counts_pages = Header { ..sample, stage: :upgrading }
+  expect loaded(disk_of([counts_pages.encode(is_unused: true)])) fails :damaged(0)
 }
 
 test "a save that loses power leaves the header from before or after it" {
@@ -72,7 +77,7 @@ test "a file that loses power as it's created is empty" {
 test "one damaged copy is mended from the other" {
   var disk = disk_of([sample.encode(), sample.encode()])
   disk.damage(each(primary, backup), each(0, 8, 12, 4095))
-  with Device = edit disk { load().settle() }
+  with Device = edit disk { load().header.settle() }
   expect disk.durable(primary) == sample.encode() and disk.durable(backup) == sample.encode()
 }
 

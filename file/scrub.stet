@@ -31,7 +31,7 @@ pub fn advance(saved: Header, allowance: Size) -> Stage fails Problem {
       :reversing(next) => every at in before.first..next.first { is_left_scrubbed(at) }
       :old_only => last Device.size returned :blocks(size)
         and every at in before.first..min(before.end else size, size) { is_left_scrubbed(at) }
-      :unused | :upgrading => false
+      :upgrading => false
     }
   }
 
@@ -62,13 +62,6 @@ pub fn advance(saved: Header, allowance: Size) -> Stage fails Problem {
   reached = u32(min(unscrubbed.first + allowance, end))
   for at in unscrubbed.first..reached { erase_if_new_style(at) }
   if reached == end { :old_only } else { :reversing(Unscrubbed { first: reached, end }) }
-}
-
-// Whether a reversal has been spared blocks to scrub, because its upgrade was unused.
-pub fn was_skipped(stage: Stage) -> Bool {
-  stage is :reversing(unscrubbed)
-    and unscrubbed.end == unscrubbed.first
-    and unscrubbed.first > first_page
 }
 
 spec fn is_found_new_style(wanted: u32) -> Bool {
