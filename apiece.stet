@@ -1,6 +1,10 @@
 // A record store that moves to a new page format a page at a time, and can reverse course.
+// This file has the public calls. The Store type is in store/rules.stet, with the rules that they
+// all keep, and store/current.stet has how they read and write the header.
 
 pub module
+
+part store/batch, store/current, store/rules
 
 import ./damage/discard
 import ./damage/finding
@@ -31,6 +35,40 @@ pub const max_key_size = rows.max_key_size
 
 // Which release of the app is running. The older has only the old reader, and the newer has both.
 pub type Release = older | newer
+
+// Opens the device's file, or makes one in the old format if it's empty. It converts nothing.
+pub fn open(release: Release) -> Store fails Problem uses Device {
+  claim before Device.write(_, _) {
+    last header.load_at_launch returned found
+      and (release is :newer or not found.header.is_marked())
+  }
+
+  // A Store starts from a header that's durable in both copies.
+  claim if succeeds {
+    any Header.settle(settled) returned _ { settled == result.saved }
+  }
+
+  // It saves only the header that it found, so an unused upgrade stays unused.
+  claim before Header.save(next, is_unused) {
+    last header.load_at_launch returned found
+      and next == found.header
+      and is_unused == found.is_unused
+  }
+
+  claim if succeeds {
+    last header.load_at_launch returned found and found.header == result.saved
+  }
+
+  // A header that was understood turns away only the older release, and only if it has the mark.
+  claim if last header.load_at_launch returned found {
+    (fails :needs_newer_release) == (release is :older and found.header.stage is not :old_only)
+  }
+
+  found = header.load_at_launch()
+  if not release.may_open(status_of(found.header)) { fail :needs_newer_release }
+  found.header.settle(found.is_unused)
+  Store { release, saved: found.header }
+}
 
 // The durable flags and counts. The counts are of the pages that hold records now.
 pub data Status { needs_new_reader: Bool, is_reversing: Bool, old_pages: Size, new_pages: Size }
@@ -69,209 +107,6 @@ fn status_of(saved: Header) -> Status {
     old_pages: saved.old_pages(),
     new_pages: saved.new_pages(),
   }
-}
-
-// An open file. Every call needs the same Device that it was opened on.
-pub unique type Store {
-  release: Release,
-  saved: Header,
-  cache: BranchCache = BranchCache(),
-
-  // If so, the disk may have a later header than `saved`, or a power cut may bring one back.
-  last_save_failed: Bool = false,
-
-  // Where the next `check` begins.
-  place: Place = pass.beginning,
-}
-  claim @release is :newer or not @saved.is_marked()
-
-  // Only begin_upgrade lets new-style pages be written.
-  claim every pub method except [begin_upgrade] {
-    if @saved.stage is :upgrading { old @saved.stage is :upgrading }
-  }
-
-  // Nothing else marks the file, so the older release is never locked out by accident.
-  claim every pub method except [begin_upgrade] {
-    if @saved.is_marked() { old @saved.is_marked() }
-  }
-
-  // Only a sweep clears the mark.
-  claim every pub method except [sweep] {
-    if old @saved.is_marked() { @saved.is_marked() }
-  }
-
-  // A new-style page reaches the device only in a call that began while upgrading.
-  claim every pub method {
-    before Device.write(_, block) {
-      if block[0] == 'N' { old @saved.stage is :upgrading }
-    }
-  }
-
-  // And only once both copies of the header say that the upgrade is used.
-  claim every pub method {
-    before Device.write(_, block) {
-      if block[0] == 'N' { was_used_in_both_copies(old @saved) }
-    }
-  }
-
-  // A header without the mark reaches it only once the scrub has finished.
-  claim every pub method {
-    before Device.write(at, block) {
-      if at <= 1 and old @saved.is_marked() and not header.has_mark(block) {
-        was_scrubbed(old @saved, :old_only)
-      }
-    }
-  }
-
-  // The scrub covers the whole file as the upgrade left it, unless that was unused. Only the scrub
-  // itself moves it on, and only another upgrade starts it again.
-  claim every pub method {
-    before Header.save(next, is_unused) {
-      (next.is_marked() and is_still_unused(old @saved))
-        or if is_unused {
-          next.stage is :upgrading and (old @saved).rules_out_new_pages()
-        } else {
-          next.stage == old @saved.stage
-            or next.stage is :upgrading
-            or (old @saved.stage is :upgrading and is_all_unscrubbed(next.stage))
-            or was_scrubbed(old @saved, next.stage)
-        }
-    }
-  }
-
-  // A Store goes by a new header only once it's durable.
-  claim every pub method {
-    if @saved != old @saved {
-      (any Header.save(next, is_unused) returned _ { next == @saved and not is_unused })
-        or any Header.settle(next) returned _ { next == @saved }
-    }
-  }
-
-  // After a call succeeds, either copy of the header is enough. An empty batch never reaches the
-  // disk, so `change` claims this for the other batches.
-  claim every pub method except [get, check, apply] {
-    if succeeds { is_durable_in_both_copies(@saved) }
-  }
-
-  // A Store writes nothing until it has found its own header on the disk.
-  claim every pub method {
-    before Device.write(_, _) { was_found_on_disk(old @saved) }
-  }
-
-  // And it writes nothing else until both copies hold that header.
-  claim every pub method {
-    before Device.write(at, block) { is_backed_up(old @saved, at, block) }
-  }
-
-  // After a failed save, reading both copies isn't enough. They're synced before any page is
-  // written, so that no power cut can bring back a header whose pages have been used again.
-  claim every pub method {
-    before Device.write(at, _) {
-      at <= 1 or not old @last_save_failed or was_settled(old @saved)
-    }
-  }
-
-// A write that this stage allows, or of a header that neither adds the mark nor clears it.
-spec fn keeps_mark(stage: Stage, at: u32, block: Block) -> Bool {
-  stage.allows(at, block)
-    or (block[0] != 'N' and header.has_mark(block) == (stage is not :old_only))
-}
-
-spec fn is_all_unscrubbed(stage: Stage) -> Bool {
-  last Device.size returned :blocks(size)
-    and stage is :reversing(unscrubbed)
-    and unscrubbed.first == 2
-    and unscrubbed.end == size
-}
-
-spec fn was_scrubbed(saved: Header, stage: Stage) -> Bool {
-  any scrub.advance(given, _) returned reached { given == saved and reached == stage }
-}
-
-spec fn was_found_on_disk(saved: Header) -> Bool {
-  (any Header.is_in_both(sought) returned true { sought == saved })
-    or any header.load() returned found { found.header == saved }
-}
-
-// This call found the upgrade unused on the disk, and has written no new-style page.
-spec fn is_still_unused(saved: Header) -> Bool {
-  was_found_unused(saved) and every Device.write(_, block) returned _ { block[0] != 'N' }
-}
-
-spec fn was_found_unused(saved: Header) -> Bool {
-  (any Header.is_in_both(sought, is_unused) returned true { sought == saved and is_unused })
-    or any header.load() returned found { found.header == saved and found.is_unused }
-}
-
-// The backup is written only once the primary is durable, so a header that's in both is durable.
-spec fn was_in_both_copies(saved: Header) -> Bool {
-  (any Header.is_in_both(sought) returned true { sought == saved }) or was_settled(saved)
-}
-
-spec fn was_settled(saved: Header) -> Bool {
-  any Header.settle(settled) returned _ { settled == saved }
-}
-
-// Finding both copies is enough only if they count a new-style page. Otherwise they're synced too.
-spec fn was_used_in_both_copies(saved: Header) -> Bool {
-  (saved.new_pages() > 0
-      and any Header.is_in_both(sought, is_unused) returned true {
-        sought == saved and not is_unused
-      })
-    or any Header.settle(settled, is_unused) returned _ { settled == saved and not is_unused }
-}
-
-// Both copies were found or written with this header, and a sync has followed all of that.
-spec fn is_durable_in_both_copies(saved: Header) -> Bool {
-  (was_in_both_copies(saved)
-      or any Header.save(next, is_unused) returned _ { next == saved and not is_unused })
-    and (after Device.read(_, _) returned _ { Device.sync returned :done })
-    and (after Device.write(_, _) returned _ { Device.sync returned :done })
-}
-
-// A launch could go back to this header if the write were cut short, or the write only mends it.
-spec fn is_backed_up(saved: Header, at: u32, block: Block) -> Bool {
-  was_in_both_copies(saved) or is_mended_by(saved, at, block)
-}
-
-spec fn is_mended_by(saved: Header, at: u32, block: Block) -> Bool {
-  opaque
-  saved.is_written_by(at, block, is_unused: false)
-    or (saved.may_be_unused() and saved.is_written_by(at, block, is_unused: true))
-}
-
-// Opens the device's file, or makes one in the old format if it's empty. It converts nothing.
-pub fn open(release: Release) -> Store fails Problem uses Device {
-  claim before Device.write(_, _) {
-    last header.load_at_launch returned found
-      and (release is :newer or not found.header.is_marked())
-  }
-
-  // A Store starts from a header that's durable in both copies.
-  claim if succeeds {
-    any Header.settle(settled) returned _ { settled == result.saved }
-  }
-
-  // It saves only the header that it found, so an unused upgrade stays unused.
-  claim before Header.save(next, is_unused) {
-    last header.load_at_launch returned found
-      and next == found.header
-      and is_unused == found.is_unused
-  }
-
-  claim if succeeds {
-    last header.load_at_launch returned found and found.header == result.saved
-  }
-
-  // A header that was understood turns away only the older release, and only if it has the mark.
-  claim if last header.load_at_launch returned found {
-    (fails :needs_newer_release) == (release is :older and found.header.stage is not :old_only)
-  }
-
-  found = header.load_at_launch()
-  if not release.may_open(status_of(found.header)) { fail :needs_newer_release }
-  found.header.settle(found.is_unused)
-  Store { release, saved: found.header }
 }
 
 // Marks the file as needing the new reader. From then on, even after a relaunch, each page that's
@@ -501,118 +336,4 @@ pub fn Store.discard(edit self, found: Finding) -> Bool fails Problem uses Devic
   gave_up = discard.apply(edit draft, edit root, found)
   if gave_up { @commit(draft, root) } else { @save_stage(@saved.stage) }
   gave_up
-}
-
-// A change that's killed leaves pages that nothing counts, so before it writes any, neither copy of
-// the header may call the upgrade unused. If a call that failed saw to that, it still needs a sync.
-fn Store.use_upgrade(self) fails Problem {
-  if @saved.may_be_unused() { @saved.settle() }
-}
-
-// The disk has another header if a save failed partway but took effect, or if a second Store has
-// written. A write that went by ours could then overwrite live pages, or miss a change of the mark.
-// This returns whether the disk calls the upgrade unused.
-fn Store.mend_header(edit self) -> Bool fails Problem {
-  claim @saved == old @saved and @release == old @release and @place == old @place
-  claim before Device.write(at, block) { at <= 1 and keeps_mark(old @saved.stage, at, block) }
-  claim before Device.write(_, _) { was_found_on_disk(old @saved) }
-  claim before Device.write(at, block) { is_backed_up(old @saved, at, block) }
-  claim if succeeds { was_found_on_disk(@saved) and was_in_both_copies(@saved) }
-  claim if succeeds and old @last_save_failed { was_settled(@saved) }
-  claim if succeeds { blocks.no_read_failed() }
-  claim if succeeds { result == was_found_unused(@saved) }
-  claim if succeeds and @saved.new_pages() > 0 { was_used_in_both_copies(@saved) }
-
-  // What a read shows is known to be durable only if no save has failed.
-  if not @last_save_failed {
-    if @saved.may_be_unused() and @saved.is_in_both(is_unused: true) { return true }
-    if @saved.is_in_both() { return false }
-  }
-
-  found = header.load()
-  if found.header != @saved { fail :must_reopen }
-
-  // One copy may be damaged, or hold part of a failed save, even if only beneath a write that isn't
-  // synced. Unless it's mended now, a torn write could leave no good copy, or supply the rest of
-  // the failed one after its blocks have been used again.
-  @last_save_failed = true
-  found.header.settle(found.is_unused)
-  @last_save_failed = false
-  found.is_unused
-}
-
-// A read only begins with the header after a failed save, so that most lookups read just one block.
-fn Store.prepare_to_read(self) fails Problem {
-  if @last_save_failed and header.load().header != @saved { fail :must_reopen }
-}
-
-// What a read that failed should report. Once another Store has saved, our blocks may have been
-// used again, which looks just like damage.
-fn Store.explain(self, cause: Problem) -> Problem {
-  if cause is not :damaged(_) { return cause }
-  found = header.load() catch failure {
-    return match failure {
-      :disk_failed => :disk_failed
-      :needs_newer_release => :must_reopen  // A later release has saved.
-      else => cause                         // The header is damaged too.
-    }
-  }
-
-  if found.header == @saved { cause } else { :must_reopen }
-}
-
-fn Store.commit(edit self, take draft: Draft, root: Node?) fails Problem {
-  proved require draft.stage == @saved.stage
-  claim before Device.write(at, block) { keeps_mark(old @saved.stage, at, block) }
-
-  @cache = BranchCache()
-  @save(Header { ..@saved, root: root?.child, height: root?.height else 0, free: draft.finish() })
-}
-
-// Even a stage that hasn't changed needs a sync, since a call that failed may have left a copy of
-// the header readable but not durable.
-fn Store.save_stage(edit self, stage: Stage) fails Problem {
-  proved require @release is :newer or stage is :old_only
-
-  if stage == @saved.stage { blocks.sync() } else { @save(Header { ..@saved, stage }) }
-}
-
-fn Store.save(edit self, take next: Header) fails Problem {
-  proved require @release is :newer or not next.is_marked()
-
-  @last_save_failed = true
-  next.save() catch cause { fail problem.when_saving(cause) }
-  @last_save_failed = false
-  @saved = next
-}
-
-// Edits to make together. If it has several for one key, the last wins.
-pub type Batch { bytes: List<u8>, edits: List<Edit> }
-
-// Where an edit's key and value are in its batch's bytes. A removal has no value.
-type Edit { start: Size, key_end: Size, value_end: Size? }
-
-pub fn Batch.new() -> Batch { Batch { bytes: [], edits: [] } }
-
-pub fn Batch.put(edit self, key: [u8], value: [u8]) {
-  start = @bytes.size
-  @bytes.extend(key)
-  @bytes.extend(value)
-  @edits.push(Edit { start, key_end: start + key.size, value_end: @bytes.size })
-}
-
-pub fn Batch.remove(edit self, key: [u8]) {
-  start = @bytes.size
-  @bytes.extend(key)
-  @edits.push(Edit { start, key_end: @bytes.size, value_end: none })
-}
-
-fn Batch.sorted(self) -> List<Change> {
-  var changes = @edits.map(span => Change {
-    key: @bytes[span.start..span.key_end],
-    value: if span.value_end is some(end) { @bytes[span.key_end..end] } else { none },
-  })
-
-  changes.sort_by(change => change.key)
-  changes
 }
