@@ -132,16 +132,13 @@ pub fn Store.begin_upgrade(edit self) fails Problem uses Device {
   claim before Device.write(at, _) { at <= 1 }
 
   if @release is :older { fail :needs_newer_release }
-  _ = @mend_header()
+  @prepare_to_write()
   if @saved.stage is :upgrading { return @save_stage(:upgrading) }
-  next = Header { ..@saved, stage: :upgrading }
-
-  // Both copies are made durable, so that the mark survives damage to either.
-  next.settle(is_unused: @saved.rules_out_new_pages()) catch cause {
-    fail problem.when_saving(cause)
-  }
-
-  @saved = next
+  @write_header(
+    :mark,
+    Header { ..@saved, stage: :upgrading },
+    is_unused: @saved.rules_out_new_pages(),
+  )
 }
 
 // Turns back. From then on, even after a relaunch, each page that's edited or swept gets the old
@@ -161,12 +158,13 @@ pub fn Store.begin_reverse(edit self) fails Problem uses Device {
   claim before Device.read(at, _) { at <= 1 }
   claim before Device.write(at, _) { at <= 1 }
 
-  is_unused = @mend_header()
+  found = @find_header()
+  @mend_header(found)
   if @saved.stage is not :upgrading { return @save_stage(@saved.stage) }
 
   // This asks the device, since a killed change can leave pages past the blocks that we know of.
   end = header.FileSize.of(blocks.count()) else fail :damaged(0)
-  first: u32 = if @saved.rules_out_new_pages(is_unused) { end } else { header.first_page }
+  first: u32 = if @saved.rules_out_new_pages(found.is_unused) { end } else { header.first_page }
   @save_stage(:reversing(Unscrubbed { first, end }))
 }
 
@@ -200,13 +198,12 @@ pub fn Store.sweep(edit self, allowance: Size) -> Progress fails Problem uses De
     (result is :done) == (@saved.old_pages() == 0)
   }
 
-  _ = @mend_header()
+  @prepare_to_write()
   if allowance > 0 and @unconverted_root() is some(root) {
-    @use_upgrade()
-    var draft = Draft(@saved)
+    var draft = @begin_change()
     converted = convert.some_leaves(edit draft, root, allowance)
     @commit(draft, converted)
-  } else if allowance == 0 and @skips_scrub() {
+  } else if allowance == 0 and @saved.skips_scrub() {
     // A scrub that has no blocks left would end the reversal even with no allowance. It's held back
     // so that `sweep(0)` gives the same answer whether or not the upgrade was used.
     @save_stage(@saved.stage)
@@ -215,13 +212,6 @@ pub fn Store.sweep(edit self, allowance: Size) -> Progress fails Problem uses De
   }
 
   if @saved.stage is :reversing(_) or @unconverted_root() is not none { :more } else { :done }
-}
-
-// Whether the file is reversing an unused upgrade, and has pages that a scrub would have covered.
-fn Store.skips_scrub(self) -> Bool {
-  @saved.rules_out_new_pages()
-    and @saved.stage is :reversing(left)
-    and left.first > header.first_page
 }
 
 fn Store.unconverted_root(self) -> Node? {
@@ -279,9 +269,8 @@ fn Store.change(edit self, changes: [Change]) fails Problem {
 
   if changes.any(change => change.key.size > max_key_size) { fail :key_too_long }
   if changes.is_empty() { return }
-  _ = @mend_header()
-  @use_upgrade()
-  var draft = Draft(@saved)
+  @prepare_to_write()
+  var draft = @begin_change()
   root = update.apply(edit draft, node.root_of(@saved), changes)
   @commit(draft, root)
 }
@@ -302,10 +291,7 @@ pub fn Store.check(edit self, allowance: Size) -> Report fails Problem uses Devi
   claim if succeeds { blocks.no_read_failed() and was_found_on_disk(@saved) }
   claim if fails { @place == old @place }
 
-  // A header that has an unknown flag was saved by a later release.
-  found = header.load() catch :needs_newer_release { fail :must_reopen }
-  if found.header != @saved { fail :must_reopen }
-
+  @prepare_to_check()
   walk = pass.advance(@saved, @place, allowance)
   progress: Progress = if walk.place is :finished { :done } else { :more }
   @place = if progress is :done { pass.beginning } else { walk.place }
@@ -323,7 +309,7 @@ pub fn Store.discard(edit self, found: Finding) -> Bool fails Problem uses Devic
   claim if found.loss is :free_list { node.root_of(@saved) == node.root_of(old @saved) }
   claim @saved.stage == old @saved.stage
 
-  _ = @mend_header()
+  @prepare_to_write()
 
   // A discard that gives up nothing mustn't use the upgrade.
   if @saved.may_be_unused() and not discard.would_give_up(@saved, found) {
@@ -331,8 +317,7 @@ pub fn Store.discard(edit self, found: Finding) -> Bool fails Problem uses Devic
     return false
   }
 
-  @use_upgrade()
-  var draft = Draft(@saved, avoids_damage: true), root = node.root_of(@saved)
+  var draft = @begin_change(avoids_damage: true), root = node.root_of(@saved)
   gave_up = discard.apply(edit draft, edit root, found)
   if gave_up { @commit(draft, root) } else { @save_stage(@saved.stage) }
   gave_up

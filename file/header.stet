@@ -89,6 +89,11 @@ pub fn Header.rules_out_new_pages(self, is_unused: Bool = false) -> Bool {
   }
 }
 
+// Whether the file is reversing an unused upgrade, and has pages that a scrub would have covered.
+pub fn Header.skips_scrub(self) -> Bool {
+  @rules_out_new_pages() and @stage is :reversing(unscrubbed) and unscrubbed.first > first_page
+}
+
 pub fn Child.bytes(self) -> [u8; child_size] {
   claim if @link.at != 0 { child_from(result) == self }
 

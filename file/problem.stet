@@ -9,12 +9,6 @@ pub type Problem =
   | key_too_long
   | must_reopen
 
-// A caller takes :disk_full to mean that nothing changed, which isn't known once a new header may
-// have been written.
-pub fn when_saving(cause: Problem) -> Problem {
-  if cause is :disk_full { :disk_failed } else { cause }
-}
-
 pub Problem is Shown {
   fn text(self) -> Text {
     match self {

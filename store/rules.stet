@@ -9,6 +9,7 @@ pub unique type Store {
   cache: BranchCache = BranchCache(),
 
   // If so, the disk may have a later header than `saved`, or a power cut may bring one back.
+  // `Purpose` says which failures set it.
   last_save_failed: Bool = false,
 
   // Where the next `check` begins.
