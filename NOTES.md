@@ -43,8 +43,6 @@ None.
 - A new file is in the old format, whichever release makes it.
 - An allowance counts the pages read. Reversing one page of 512-byte keys with a shared prefix can
   write about 60.
-- A removal or a reversal needs free blocks, so it may fail with `:disk_full`, changing nothing.
-- The file never shrinks, but its free blocks are used again.
 - An edit merges a page with the next one in its branch, which converts that too, if what's left would
   fill under a quarter of an old-style page. That counts each key in full, so a nearly empty new-style
   page whose keys share a long prefix may stay. Neighbors that one edit changes are measured together.
@@ -54,7 +52,7 @@ None.
 ### The rollout
 - The newer release runs the reversal, and can reverse an upgrade that has finished.
 - An empty batch, a key that's too long, a sweep with nothing to convert and a discard with nothing to
-  give up leave an upgrade unused.
+  give up leave an upgrade unused. So does a discard that has no room for even old-style pages.
 - An upgrade that begins again during a reversal is unused only if the one being reversed was.
 - `sweep(0)` doesn't end an unused upgrade's reversal, unless the file was only a header when that began.
 - A reversal that an earlier version of the package began has no saved size. Its B is the file's size
@@ -75,7 +73,6 @@ None.
 - Once a later release has saved a flag that this one doesn't know, an open Store's calls that may
   write fail with `:needs_newer_release`. Any check by a Store that's out of date, in that way or
   another, fails with `:must_reopen`, even if there's nothing to find.
-- There is no lock, so calls of two Stores that overlap in time aren't protected.
 
 ### Checks and discards
 - A damaged new-style page keeps the older release out until it's discarded.
