@@ -109,25 +109,9 @@ spec fn keeps_mark(stage: Stage, at: u32, block: Block) -> Bool {
     or (block[0] != 'N' and header.has_mark(block) == (stage is not :old_only))
 }
 
-spec fn is_all_unscrubbed(stage: Stage) -> Bool {
-  last Device.size returned :blocks(size)
-    and stage is :reversing(unscrubbed)
-    and unscrubbed.first == 2
-    and unscrubbed.end == size
-}
-
-spec fn was_scrubbed(saved: Header, stage: Stage) -> Bool {
-  any scrub.advance(given, _) returned reached { given == saved and reached == stage }
-}
-
 spec fn was_found_on_disk(saved: Header) -> Bool {
   (any Header.is_in_both(sought) returned true { sought == saved })
     or any header.load() returned found { found.header == saved }
-}
-
-// This call found the upgrade unused on the disk, and has written no new-style page.
-spec fn is_still_unused(saved: Header) -> Bool {
-  was_found_unused(saved) and every Device.write(_, block) returned _ { block[0] != 'N' }
 }
 
 spec fn was_found_unused(saved: Header) -> Bool {
@@ -170,4 +154,23 @@ spec fn is_mended_by(saved: Header, at: u32, block: Block) -> Bool {
   opaque
   saved.is_written_by(at, block, is_unused: false)
     or (saved.may_be_unused() and saved.is_written_by(at, block, is_unused: true))
+}
+
+// Only the Store's claims use the next three. In a part, `stet check` overlooks that and calls them
+// unused, unless they're `internal`.
+
+internal spec fn is_all_unscrubbed(stage: Stage) -> Bool {
+  last Device.size returned :blocks(size)
+    and stage is :reversing(unscrubbed)
+    and unscrubbed.first == 2
+    and unscrubbed.end == size
+}
+
+internal spec fn was_scrubbed(saved: Header, stage: Stage) -> Bool {
+  any scrub.advance(given, _) returned reached { given == saved and reached == stage }
+}
+
+// This call found the upgrade unused on the disk, and has written no new-style page.
+internal spec fn is_still_unused(saved: Header) -> Bool {
+  was_found_unused(saved) and every Device.write(_, block) returned _ { block[0] != 'N' }
 }
