@@ -288,7 +288,7 @@ pub fn load_at_launch() -> Loaded fails Problem {
 
   size = blocks.count()
   choice = choose_copy(size)
-  if choice is not :intact(0, _) and has_inner_store(size) { fail :not_a_store }
+  if choice is not :primary(_) and has_inner_store(size) { fail :not_a_store }
   choice.load()
 }
 
@@ -297,57 +297,58 @@ fn has_inner_store(file_size: u32) -> Bool fails Problem {
   file_size > first_page and blocks.read_raw(first_page) is some(third) and third.starts_with(magic)
 }
 
-// The first copy of the header that's intact, or else why there is none.
-type Choice = intact(u32, Block) | new_file | damaged | foreign
+// What the header's two places say. A `fallback` is the backup's header, or a new file's. A refusal
+// is kept as a value, since a launch that finds an inner store has a better reason to give.
+type Choice = primary(Loaded) | fallback(Loaded) | refused(Problem)
+
+const new_file = Choice.fallback(Loaded { header: Header {} })
+
+fn Choice.load(take self) -> Loaded fails Problem {
+  match take self {
+    :primary(loaded) | :fallback(loaded) => loaded
+    :refused(problem) => fail problem
+  }
+}
 
 spec fn was_chosen(loaded: Loaded) -> Bool {
   last Device.size returned :blocks(size)
     and last choose_copy(size) returned choice
-    and last Choice.load(choice) returned given
-    and given == loaded
-}
-
-fn Choice.load(self) -> Loaded fails Problem {
-  claim if succeeds {
-    match self {
-      :intact(at, block) =>
-        decode(block, at) == result and has_mark(block) == result.header.is_marked()
-      :new_file => result == Loaded { header: Header {} }
-      :damaged | :foreign => false
-    }
-  }
-
-  match self {
-    :intact(at, block) => decode(block, at)
-    :new_file => Loaded { header: Header {} }
-    :damaged => fail :damaged(primary)
-    :foreign => fail :not_a_store
-  }
+    and choice is :primary(chosen) | :fallback(chosen)
+    and chosen == loaded
 }
 
 fn choose_copy(file_size: u32) -> Choice fails Problem {
-  // It chooses any intact copy that it reads, and goes to the backup only if the primary isn't one.
-  claim if succeeds {
+  // It chooses what an intact copy says, and goes to the backup only if the primary isn't intact.
+  claim if succeeds and result is :primary(chosen) | :fallback(chosen) {
     every Device.read(at, block) returned answer {
-      answer is :lost or (answer is :done and if is_intact(block) { result == :intact(at, block) })
+      answer is :lost
+        or (answer is :done
+          and if is_intact(block) {
+            decode(block, at) == chosen and has_mark(block) == chosen.header.is_marked()
+          })
     }
   }
 
   claim before Device.read(at, _) { at == 0 or (at == 1 and was_primary_bad()) }
-  claim if succeeds and result is :intact(_, _) {
-    any Device.read(at, block) returned :done { at <= 1 and is_intact(block) }
+
+  // With no intact copy, it refuses any file that's long enough to hold a page.
+  claim if succeeds and result is not :refused(_) {
+    (any Device.read(at, block) returned :done { at <= 1 and is_intact(block) })
+      or (result == new_file and file_size <= 1)
   }
 
-  // With no intact copy, only a file that's too short to hold any page is taken for a new one.
-  claim if succeeds and result is :new_file { file_size <= 1 }
-
-  if file_size == 0 { return :new_file }
+  if file_size == 0 { return new_file }
   first = blocks.read_raw(primary)
-  if first is some(block) and is_intact(block) { return :intact(primary, block) }
+  if first is some(block) and is_intact(block) { return :primary(decode(block, primary)) }
   if file_size == 1 { return explain_lone_block(first) }
   second = blocks.read_raw(backup)
-  if second is some(block) and is_intact(block) { return :intact(backup, block) }
-  if may_be_header(first) or may_be_header(second) { :damaged } else { :foreign }
+  if second is some(block) and is_intact(block) {
+    return Choice.fallback(decode(block, backup)) catch problem { :refused(problem) }
+  }
+
+  :refused(
+    if may_be_header(first) or may_be_header(second) { :damaged(primary) } else { :not_a_store }
+  )
 }
 
 spec fn was_primary_bad() -> Bool {
@@ -363,10 +364,10 @@ fn may_be_header(found: Block?) -> Bool {
 // A file's only block isn't an intact header. It's a new file if a power cut tore its first write,
 // which leaves some of an empty header's bytes among zeros.
 fn explain_lone_block(found: Block?) -> Choice {
-  block = found else return :damaged
+  block = found else return :refused(:damaged(primary))
   empty = Header {}.encode()
   is_torn = every i in 0..block_size { block[i] == 0 or block[i] == empty[i] }
-  if is_torn { :new_file } else { :foreign }
+  if is_torn { new_file } else { :refused(:not_a_store) }
 }
 
 // Whether both copies hold exactly this header.
